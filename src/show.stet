@@ -1,0 +1,105 @@
+// A show is the tank's limit, the divers and the cues. This module reads one from its text.
+import unicode
+import ./mask { Mask }
+import ./pressure { Pressure }
+
+// A floating diver sinks at `sinks_at` or above, and a sunk one rises at `rises_at` or below.
+pub data Diver { name: Text, sinks_at: Pressure, rises_at: Pressure } where rises_at < sinks_at
+
+// The divers, from the left lane to the right.
+pub type Cast = List<Diver> where it.size <= mask.capacity
+
+// The divers in `sunk` are to lie on the bottom, and all the others are to float.
+pub data Cue { name: Text, sunk: Mask }
+
+pub data Show { limit: Pressure, divers: Cast, cues: List<Cue> }
+
+pub table Mistake | message: Str {
+  not_utf8        | "the line isn't UTF-8"
+  control_char    | "the line has a control character"
+  unknown_line    | "a line begins with limit, diver, cue or #"
+  bad_limit       | "expected: limit KPA"
+  bad_diver       | "expected: diver NAME sinks KPA rises KPA"
+  bad_cue         | "expected: cue MARKS NAME, where each mark is ^ or v"
+  bad_pressure    | "a pressure is a number of kPa from 0 to 1000, with up to three decimal places"
+  second_limit    | "the tank already has a limit"
+  rises_too_high  | "a diver has to rise at a lower pressure than it sinks at"
+  same_name       | "another diver has that name"
+  too_many_divers | "the tank holds at most 64 divers"
+  late_diver      | "the divers have to come before the cues"
+  wrong_width     | "a cue needs one mark for each diver above it"
+  no_limit        | "the show needs a limit line"
+  no_divers       | "the show needs a diver"
+}
+
+// The line is none if the mistake is something that's missing.
+pub data BadShow { line: Int?, mistake: Mistake }
+
+pub fn parse(source: [u8]) -> Show {
+  var draft = Draft {}, number = 0
+  for line in (source.strip_prefix("\u{feff}") else source).split('\n') {
+    number += 1
+    draft.add_line(line) catch mistake { fail BadShow { line: number, mistake } }
+  }
+
+  Draft { limit, divers, cues } = take draft
+  known_limit = limit else fail BadShow { line: none, mistake: :no_limit }
+  if divers.is_empty() { fail BadShow { line: none, mistake: :no_divers } }
+  Show { limit: known_limit, divers, cues }
+}
+
+type Draft { limit: Pressure? = none, divers: Cast = [], cues: List<Cue> = [] }
+
+fn Draft.add_line(edit self, line: [u8]) {
+  text = line.utf8() else fail Mistake.not_utf8
+  words = text.words().list()
+  if words.is_empty() or words[0].starts_with("#") { return }
+
+  // Names are printed, so they mustn't be able to drive the terminal.
+  if words.any(word => word.char_list().any(c => c.is_unsafe_to_print())) {
+    fail Mistake.control_char
+  }
+
+  match words {
+    ["limit", limit] => @set_limit(parse_pressure(limit))
+    ["limit", ..] => fail Mistake.bad_limit
+    ["diver", name, "sinks", sinks, "rises", rises] =>
+      @add_diver(name, parse_pressure(sinks), parse_pressure(rises))
+    ["diver", ..] => fail Mistake.bad_diver
+    ["cue", marks, _, ..] => @add_cue(marks, words[2..].join(" "))
+    ["cue", ..] => fail Mistake.bad_cue
+    else => fail Mistake.unknown_line
+  }
+}
+
+fn parse_pressure(text: Str) -> Pressure { pressure.parse(text) else fail Mistake.bad_pressure }
+
+fn Draft.set_limit(edit self, limit: Pressure) {
+  if @limit is not none { fail Mistake.second_limit }
+  @limit = limit
+}
+
+fn Draft.add_diver(edit self, name: Str, sinks_at: Pressure, rises_at: Pressure) {
+  if not @cues.is_empty() { fail Mistake.late_diver }
+  if @divers.size == mask.capacity { fail Mistake.too_many_divers }
+  if rises_at >= sinks_at { fail Mistake.rises_too_high }
+  key = unicode.name_key(name)
+  if @divers.any(diver => unicode.name_key(diver.name) == key) { fail Mistake.same_name }
+  @divers.push(Diver { name, sinks_at, rises_at })
+}
+
+fn Draft.add_cue(edit self, marks: Str, take name: Text) {
+  if marks.bytes.any(mark => mark != '^' and mark != 'v') { fail Mistake.bad_cue }
+  if marks.size != @divers.size { fail Mistake.wrong_width }
+  @cues.push(Cue { name, sunk: mask.of(marks.bytes, mark => mark == 'v') })
+}
+
+// Writes an arrangement as a cue line does.
+pub fn marks(divers: Cast, sunk: Mask) -> Text {
+  var text = ""
+  for lane in 0..divers.size {
+    text.push(if mask.has(sunk, lane) { 'v' } else { '^' })
+  }
+
+  text
+}

@@ -1,0 +1,52 @@
+const duet = "limit 10\ndiver Ann sinks 4 rises 3\ndiver Bo sinks 5.5 rises 0\n"
+
+fn many_divers(count: Size) -> Text {
+  "limit 10\n" + List.filled_by(count, i => "diver d{i} sinks 2 rises 1\n").join("")
+}
+
+test "a show is read, past comments, blank lines and Windows habits" {
+  expect parse("\u{feff}# Hello\r\n\r\n{duet}  cue ^v \t Bo's  solo #1\r\ncue v^ Ann's") == Show {
+    limit: 10_000,
+    divers: [
+      Diver { name: "Ann", sinks_at: 4000, rises_at: 3000 },
+      Diver { name: "Bo", sinks_at: 5500, rises_at: 0 },
+    ],
+    cues: [Cue { name: "Bo's solo #1", sunk: 0b10 }, Cue { name: "Ann's", sunk: 0b01 }],
+  }
+}
+
+test "each mistake is reported with its line" {
+  cases: List<(Text, Mistake)> = [
+    ("dive", :unknown_line),
+    ("cue ^v \u{1b}[2J", :control_char),
+    ("limit", :bad_limit),
+    ("limit 9", :second_limit),
+    ("diver Cy rises 1 sinks 2", :bad_diver),
+    ("diver Cy sinks 2 rises -1", :bad_pressure),
+    ("diver Cy sinks 2 rises 2", :rises_too_high),
+    ("diver ANN sinks 2 rises 1", :same_name),
+    ("cue ^v", :bad_cue),
+    ("cue ^x Odd", :bad_cue),
+    ("cue ^ Short", :wrong_width),
+    ("cue ^^^ Long", :wrong_width),
+  ]
+  (line, mistake) = each(cases)
+  expect parse(duet + line) fails BadShow { line: 4, mistake }
+}
+
+test "mistakes in the show as a whole" {
+  expect parse([0xff]) fails BadShow { line: 1, mistake: :not_utf8 }
+  expect parse("") fails BadShow { line: none, mistake: :no_limit }
+  expect parse("limit 1") fails BadShow { line: none, mistake: :no_divers }
+  expect parse("{duet}cue ^v A\ndiver Cy sinks 2 rises 1") fails BadShow {
+    line: 5,
+    mistake: :late_diver,
+  }
+
+  expect parse(many_divers(65)) fails BadShow { line: 66, mistake: :too_many_divers }
+}
+
+test "a cue for 64 divers is written as it was read" (sunk: Mask) {
+  cast = many_divers(64)
+  expect parse("{cast}cue {marks(parse(cast).divers, sunk)} All").cues[0].sunk == sunk
+}
