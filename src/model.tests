@@ -1,0 +1,54 @@
+// The spec's rules in the slow and obvious way, for the tests to compare the program with.
+import ./mask { Mask }
+import ./show { Cast, Diver }
+
+pub fn cast_of(thresholds: [(Int, Int)]) -> Cast {
+  thresholds.map(((sinks_at, rises_at)) => Diver { name: "{sinks_at}", sinks_at, rises_at })
+}
+
+// Each diver sinks later and rises later than the one before, so every arrangement can be reached.
+pub fn nested_cast(count: Int) -> Cast {
+  cast_of(List.filled_by(count, i => (10_000 + 100 * i, 9000 - 100 * i)))
+}
+
+// Thresholds from a narrow range, so that they often tie, touch or lie beyond the limit.
+pub type Level = Int where 0 <= it <= 11
+
+pub fn crowded_cast(levels: [(Level, Level)], spacing: Int) -> Cast {
+  cast_of(levels.first_items(7).map(((a, b)) => ((max(a, b) + 1) * spacing, min(a, b) * spacing)))
+}
+
+// Returns the divers that are on the bottom once the piston has visited each pressure.
+pub fn sunk_after(divers: Cast, sunk: Mask, pressures: [Int]) -> Mask {
+  var total: Mask = 0
+  for lane, diver in divers {
+    var is_sunk = (sunk >> lane) % 2 == 1
+    for pressure in pressures {
+      if pressure >= diver.sinks_at { is_sunk = true }
+      if pressure <= diver.rises_at { is_sunk = false }
+    }
+
+    if is_sunk { total += u64(1) << lane }
+  }
+
+  total
+}
+
+// Searches forward with every whole pressure, and returns how many changes each arrangement takes.
+pub fn distances(divers: Cast, limit: Int, start: Mask) -> Map<Mask, Int> {
+  var found = Map.of_pairs([(start, 0)]), frontier: List<Mask> = [start], changes = 0
+  while not frontier.is_empty() {
+    changes += 1
+    for sunk in replace(edit frontier, []) {
+      for pressure in 0..=limit {
+        next = sunk_after(divers, sunk, [pressure])
+        if not found.has(next) {
+          found[next] = changes
+          frontier.push(next)
+        }
+      }
+    }
+  }
+
+  found
+}

@@ -1,0 +1,77 @@
+import ./model { Level, cast_of, crowded_cast, distances, nested_cast, sunk_after }
+
+// Plans every arrangement from wherever `history` leaves the divers, and compares with the model.
+fn expect_shortest_plans(divers: Cast, limit: Pressure, history: [Int]) {
+  start = sunk_after(divers, 0, history)
+  fewest = distances(divers, limit, start)
+  planner = Planner(divers, limit)
+  for bits in 0..(1 << divers.size) {
+    wanted = u64(bits)
+    plan = planner.plan(history.last() else 0, start, wanted)
+    expect plan?.size == fewest.get(wanted)
+    if plan is some(pressures) {
+      expect pressures.all(pressure => pressure <= limit)
+      expect sunk_after(divers, start, pressures) == wanted
+    }
+  }
+}
+
+test "to sink the stiffer diver alone, sink both and let the other up" {
+  planner = Planner(cast_of([(4000, 3000), (5000, 1000)]), 600_000)
+  expect planner.plan(0, 0b00, 0b10) == [5500, 2000]
+  expect planner.plan(2000, 0b10, 0b01) == [500, 4500]
+  expect planner.plan(2000, 0b10, 0b10) == []
+}
+
+test "a threshold at the limit can be used, and one past it can't" {
+  divers = cast_of([(4000, 0)])
+  expect Planner(divers, 4000).plan(0, 0, 1) == [4000]
+  expect Planner(divers, 4000).plan(4000, 1, 0) == [0]
+  expect Planner(divers, each(0, 3999)).plan(0, 0, 1) is none
+}
+
+test "the piston goes no further than it needs to" {
+  planner = Planner(cast_of([(4000, 3000), (5000, 2000), (6000, 1000)]), 10_000)
+  expect planner.plan(1500, 0b100, 0b101) == [4500]
+}
+
+test "plans are as short as a plain search's" (
+  levels: List<(Level, Level)>,
+  limit: Level,
+  history: List<Level>,
+  is_spaced: Bool,
+) {
+  spacing = if is_spaced { 3 } else { 1 }
+  pressures = history.map(level => min(level, limit + 1) * spacing)
+  expect_shortest_plans(crowded_cast(levels, spacing), (limit + 1) * spacing, pressures)
+}
+
+test "so they are for every three divers with thresholds up to 4, from every start" {
+  var kinds = List<(Int, Int)>()
+  for sinks_at in 1..=4 {
+    for rises_at in 0..sinks_at { kinds.push((sinks_at, rises_at)) }
+  }
+
+  for i in 0..kinds.size {
+    for j in 0..=i {
+      for k in 0..=j {
+        divers = cast_of([kinds[i], kinds[j], kinds[k]])
+        for history in 0..125 {
+          expect_shortest_plans(divers, 4, [history / 25, history / 5 % 5, history % 5])
+        }
+      }
+    }
+  }
+}
+
+test "64 nested divers reach any arrangement" (from: Mask, wanted: Mask) {
+  divers = nested_cast(64)
+  planner = Planner(divers, 20_000)
+  lead_in = planner.plan(0, 0, from) else panic("no plan")
+  plan = planner.plan(lead_in.last() else 0, from, wanted) else panic("no plan")
+  expect sunk_after(divers, 0, lead_in + plan) == wanted
+}
+
+test "alternating 64 divers takes one change for each" {
+  expect Planner(nested_cast(64), 20_000).plan(0, 0, 0xaaaa_aaaa_aaaa_aaaa)?.size == 64
+}
