@@ -1,0 +1,71 @@
+// Why an arrangement has no plan. This looks only at the thresholds, so it checks the search too.
+import ./mask { Mask }
+import ./pressure { Pressure }
+import ./show { Cast, Diver }
+
+// The numbers are lanes.
+pub type Obstacle =
+  | too_stiff(Size)                        // it's wanted down, but sinks only above the limit
+  | dragged(leader: Size, follower: Size)  // the follower is wanted up, and its leader down
+
+pub fn find(divers: Cast, limit: Pressure, wanted: Mask) -> Obstacle? {
+  claim if result is some(obstacle) { is_in_the_way(obstacle, divers, limit, wanted) }
+
+  for lane, diver in divers {
+    if not mask.has(wanted, lane) { continue }
+    if diver.sinks_at > limit { return :too_stiff(lane) }
+    for other_lane, other in divers {
+      is_dragged = other.sinks_at <= diver.sinks_at and other.rises_at <= diver.rises_at
+      if is_dragged and not mask.has(wanted, other_lane) { return :dragged(lane, other_lane) }
+    }
+  }
+
+  none
+}
+
+// The obstacle's reason is true, and names divers that the cue really asks that of.
+spec fn is_in_the_way(obstacle: Obstacle, divers: [Diver], limit: Int, wanted: Mask) -> Bool {
+  match obstacle {
+    :too_stiff(lane) =>
+      lane < divers.size and has_bit(wanted, lane) and divers[lane].sinks_at > limit
+    :dragged(leader, follower) => leader < divers.size
+      and follower < divers.size
+      and has_bit(wanted, leader)
+      and not has_bit(wanted, follower)
+      and divers[follower].sinks_at <= divers[leader].sinks_at
+      and divers[follower].rises_at <= divers[leader].rises_at
+  }
+}
+
+// Where a diver is, if it floats when the show begins and the piston then visits each pressure.
+spec fn is_sunk_after(diver: Diver, pressures: [Int]) -> Bool {
+  last = pressures.last() else return false
+  show.ends_sunk(diver, is_sunk_after(diver, pressures[..pressures.size - 1]), last)
+}
+
+// If a cue has an obstacle, then whatever the piston does within the limit, a diver is out of
+// place.
+pub proof fn no_pressures_get_past(divers: Cast, limit: Pressure, wanted: Mask, pressures: [Int]) {
+  require every pressure in pressures { pressure <= limit }
+  claim if find(divers, limit, wanted) is not none {
+    any lane in 0..divers.size {
+      is_sunk_after(divers[lane], pressures) != has_bit(wanted, lane)
+    }
+  }
+
+  match find(divers, limit, wanted) {
+    some(:too_stiff(lane)) => never_sinks(divers[lane], pressures)
+    some(:dragged(leader, follower)) => always_follows(divers[leader], divers[follower], pressures)
+    none => {}
+  }
+}
+
+proof fn never_sinks(diver: Diver, pressures: [Int]) {
+  require every pressure in pressures { pressure < diver.sinks_at }
+  claim not is_sunk_after(diver, pressures)
+}
+
+proof fn always_follows(leader: Diver, follower: Diver, pressures: [Int]) {
+  require follower.sinks_at <= leader.sinks_at, follower.rises_at <= leader.rises_at
+  claim if is_sunk_after(leader, pressures) { is_sunk_after(follower, pressures) }
+}
