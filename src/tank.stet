@@ -1,0 +1,95 @@
+// The piston and all the lanes that it acts on. The tank knows nothing of the planner, so what
+// happens here is an independent check of each plan.
+import ./lane { Lane }
+import ./mask { Mask }
+import ./pressure { Pressure }
+import ./show { Cast }
+
+const pascals_per_tick = 100  // The piston's speed, which comes to 5 kPa a second.
+
+pub type Tank {
+  pub readonly limit: Pressure,
+  pub readonly pressure: Pressure = 0,
+  pub readonly lanes: List<Lane>,
+  pub readonly ticks: Int = 0,
+} where lanes.size <= mask.capacity
+  claim @pressure <= @limit
+
+// The piston starts all the way out, with every diver afloat.
+pub fn Tank.new(divers: Cast, limit: Pressure) -> Tank {
+  claim result.limit == limit and result.is_at_rest() and result.lanes.size == divers.size
+  claim every i, lane in result.lanes { lane.diver == divers[i] and lane.is_afloat() }
+
+  Tank { limit, lanes: divers.map(diver => Lane(diver)) }
+}
+
+pub fn Tank.sunk(self) -> Mask { mask.of(@lanes, lane => lane.is_sunk()) }
+
+pub fn Tank.is_at_rest(self) -> Bool { @lanes.all(lane => lane.is_resting(@pressure)) }
+
+// Drives the piston to `goal`, and goes on until the divers and the lamps are still. `wanted` is
+// only for the lamps. `watch` sees the tank after each tick.
+pub fn Tank.press_to<E>(edit self, goal: Pressure, wanted: Mask, watch: fn(Tank) fails E) {
+  require goal <= @limit
+  claim @limit == old @limit and @lanes.size == old @lanes.size
+  claim every i, lane in @lanes { lane.diver == (old @lanes)[i].diver }
+  claim if succeeds { @pressure == goal and @is_at_rest() }
+
+  // The divers end up where their thresholds say.
+  claim if succeeds and (old self).is_at_rest() {
+    every i, lane in @lanes {
+      lane.is_sunk() == show.ends_sunk(lane.diver, (old @lanes)[i].is_sunk(), goal)
+    }
+  }
+
+  while not @is_still(goal, wanted) {
+    invariant goal <= @limit and @limit == old @limit and @lanes.size == old @lanes.size
+    invariant min(old @pressure, goal) <= @pressure <= max(old @pressure, goal)
+    invariant every i, lane in @lanes { lane.diver == (old @lanes)[i].diver }
+
+    // A diver that can rest at both ends of the stroke never stirs.
+    invariant every i, start in old @lanes {
+      if start.is_resting(old @pressure) and start.is_resting(goal) {
+        @lanes[i].depth == start.depth
+      }
+    }
+
+    @step(goal, wanted)
+    watch(self)
+  }
+}
+
+fn Tank.is_still(self, goal: Pressure, wanted: Mask) -> Bool {
+  if @pressure != goal { return false }
+  for i, lane in @lanes {
+    if not lane.is_resting(goal) or not lane.is_lamp_steady(mask.has(wanted, i)) { return false }
+  }
+
+  true
+}
+
+fn Tank.step(edit self, goal: Pressure, wanted: Mask) {
+  require goal <= @limit
+  claim @limit == old @limit and @lanes.size == old @lanes.size
+  claim min(old @pressure, goal) <= @pressure <= max(old @pressure, goal)
+
+  // Every diver feels the same piston, and nothing else moves it.
+  claim every i, before in old @lanes {
+    @lanes[i] == after_tick(before, @pressure, has_bit(wanted, i))
+  }
+
+  @ticks += 1
+  @pressure += (goal - @pressure).clamp(-pascals_per_tick, pascals_per_tick)
+  for i, edit lane in @lanes {
+    lane.swim(@pressure)
+    lane.fade(mask.has(wanted, i))
+  }
+}
+
+// A lane's tick all by itself, for the claim above to compare with.
+fn after_tick(take before: Lane, piston: Pressure, is_wanted_down: Bool) -> Lane {
+  var lane = before
+  lane.swim(piston)
+  lane.fade(is_wanted_down)
+  lane
+}
