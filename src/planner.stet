@@ -28,9 +28,12 @@ fn Setting.applied_to(self, sunk: Mask) -> Mask { (sunk | @sinks) & ~@raises }
 fn Setting.misplaces(self, wanted: Mask) -> Mask { (@sinks & ~wanted) | (@raises & wanted) }
 
 // There's one setting for each effect that a pressure within the limit can have, lowest first.
-pub type Planner { settings: List<Setting> }
+pub type Planner { pub readonly limit: Pressure, settings: List<Setting> }
+  claim every setting in @settings { setting.pressure <= @limit }
 
 pub fn Planner.new(divers: Cast, limit: Pressure) -> Planner {
+  claim result.limit == limit
+
   thresholds = divers.flat_map(diver => [diver.rises_at, diver.sinks_at])
   top = min(limit, (thresholds.max() else 0) + 2 * top_margin)
   var edges = thresholds.filter(threshold => threshold < top) + [0, top]
@@ -49,12 +52,16 @@ pub fn Planner.new(divers: Cast, limit: Pressure) -> Planner {
   }
 
   settings.sort_by(setting => setting.pressure)
-  Planner { settings }
+  Planner { limit, settings }
 }
 
 // Returns the pressures to visit in order, or none if no pressures within the limit would do. The
 // divers in `sunk` start on the bottom, and all of them are at rest under `pressure`.
 pub fn Planner.plan(self, pressure: Pressure, sunk: Mask, wanted: Mask) -> List<Pressure>? {
+  claim if result is some(goals) {
+    every goal in goals { goal <= @limit }
+  }
+
   var plan = List<Pressure>(), pressure_now = pressure, sunk_now = sunk
   for milestone in try @search(sunk, wanted) {
     // The search tried only the extremes, which can send divers up and down for nothing.

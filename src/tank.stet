@@ -30,7 +30,7 @@ pub fn Tank.is_at_rest(self) -> Bool { @lanes.all(lane => lane.is_resting(@press
 // Drives the piston to `goal`, and goes on until the divers and the lamps are still. `wanted` is
 // only for the lamps. `watch` sees the tank after each tick.
 pub fn Tank.press_to<E>(edit self, goal: Pressure, wanted: Mask, watch: fn(Tank) fails E) {
-  require goal <= @limit
+  proved require goal <= @limit
   claim @limit == old @limit and @lanes.size == old @lanes.size
   claim every i, lane in @lanes { lane.diver == (old @lanes)[i].diver }
   claim if succeeds { @pressure == goal and @is_at_rest() }
@@ -69,7 +69,7 @@ fn Tank.is_still(self, goal: Pressure, wanted: Mask) -> Bool {
 }
 
 fn Tank.step(edit self, goal: Pressure, wanted: Mask) {
-  require goal <= @limit
+  proved require goal <= @limit
   claim @limit == old @limit and @lanes.size == old @lanes.size
   claim min(old @pressure, goal) <= @pressure <= max(old @pressure, goal)
 

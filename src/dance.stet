@@ -1,0 +1,77 @@
+// Plans each cue, plays the plan in the tank, and judges the cue by what the tank then shows.
+import ./lane
+import ./mask { Mask }
+import ./obstacle { Obstacle }
+import ./planner { Planner }
+import ./pressure { Pressure }
+import ./show { Show }
+import ./tank { Tank }
+
+// A cue is missed if the tank disagrees with its plan. That would take a bug in one or the other.
+pub type Outcome = reached | missed | no_plan(Obstacle)
+
+// A cue with no plan ends without beginning. The numbers are positions among the show's cues.
+pub type Event = begins(cue: Size, plan: List<Pressure>) | tick | ends(cue: Size, outcome: Outcome)
+
+// Returns each cue's outcome. `watch` is told of each event as it happens.
+pub fn perform<E>(show: Show, watch: fn(Event, Tank) fails E) -> List<Outcome> {
+  claim if succeeds { result.size == show.cues.size }
+
+  // A cue has no plan only if no pressures could reach it (obstacle.no_pressures_get_past).
+  claim if succeeds {
+    every i, outcome in result {
+      if outcome is :no_plan(reason) {
+        obstacle.find(show.divers, show.limit, show.cues[i].sunk) == reason
+      }
+    }
+  }
+
+  planner = Planner(show.divers, show.limit)
+  var tank = Tank(show.divers, show.limit), outcomes = List<Outcome>()
+  for i, cue in show.cues {
+    outcome: Outcome = if planner.plan(tank.pressure, tank.sunk(), cue.sunk) is some(plan) {
+      watch(:begins(i, plan), tank)
+      play(edit tank, plan, cue.sunk, now => watch(:tick, now))
+    } else {
+      reason = obstacle.find(show.divers, show.limit, cue.sunk)
+        else panic("a cue with no obstacle has a plan")
+      :no_plan(reason)
+    }
+
+    watch(:ends(i, outcome), tank)
+    outcomes.push(outcome)
+  }
+
+  outcomes
+}
+
+fn play<E>(edit tank: Tank, plan: [Pressure], wanted: Mask, watch: fn(Tank) fails E) -> Outcome {
+  proved require every goal in plan { goal <= tank.limit }
+  claim tank.limit == old tank.limit
+  claim if succeeds {
+    result == if shows(tank, wanted) { :reached } else { :missed }
+  }
+
+  for goal in plan { tank.press_to(goal, wanted, watch) }
+
+  // The lamps still change for a cue that the divers are already in.
+  tank.press_to(tank.pressure, wanted, watch)
+  for i, lane in tank.lanes {
+    if not lane.is_in_place(mask.has(wanted, i)) { return :missed }
+  }
+
+  :reached
+}
+
+// Each diver is motionless in its requested place, and the water is holding it there.
+spec fn shows(tank: Tank, wanted: Mask) -> Bool {
+  every i, each_lane in tank.lanes {
+    each_lane.speed == 0
+      and if has_bit(wanted, i) {
+        each_lane.depth == lane.floor_depth(each_lane.diver)
+          and tank.pressure > each_lane.diver.rises_at
+      } else {
+        each_lane.depth == 0 and tank.pressure < each_lane.diver.sinks_at
+      }
+  }
+}
