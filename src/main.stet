@@ -1,11 +1,12 @@
 // divers [SHOW]
 //
-// Reads a show from the named file or standard input, and lists its divers.
+// Reads a show from the named file or standard input, and performs it.
 import cli
 import io
 import system
+import ./dance
 import ./report
-import ./show
+import ./show { Show }
 
 // Choreographs a tank of bottle divers with one piston, and prints the dance.
 data Options {
@@ -14,10 +15,22 @@ data Options {
 
 Options is cli.Cli { file as "SHOW" }
 
+const cue_not_reached: u8 = 1
 const bad_input: u8 = 2
 const lost_output: u8 = 3
 
 fn read_source(file: cli.File?) -> List<u8> { io.reader_or_stdin(file?.path()).read_all() }
+
+// Returns true if every cue was reached.
+fn present(tonight: Show, add: fn([u8]) fails io.Error) -> Bool {
+  add(report.cast_list(tonight))
+  outcomes = dance.perform(tonight, (event, tank) => {
+    if event is not :tick { add(report.commentary(tonight, event, tank)) }
+  })
+
+  add(report.summary(tonight, outcomes))
+  outcomes.all(outcome => outcome is :reached)
+}
 
 fn complain(exit_code: u8, message: Str) -> u8 {
   io.report(exit_code, "divers: {system.unquoted_line(message)}")
@@ -31,9 +44,10 @@ fn main() -> u8 {
     return complain(bad_input, "{place}{e.mistake.message}")
   }
 
-  io.with_stdout(add => add(report.cast_list(tonight))) catch e {
+  var is_complete = false
+  io.with_stdout(add => { is_complete = present(tonight, add) }) catch e {
     return complain(lost_output, "the output is incomplete: {e}")
   }
 
-  0
+  if is_complete { 0 } else { cue_not_reached }
 }

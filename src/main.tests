@@ -8,12 +8,18 @@ const duet = """
   cue ^v Bo's solo
   """
 
-const duet_cast = """
+const duet_report = """
   Pressures are in kPa. The tank's limit is 10.
 
   lane  diver  sinks at  rises at
      1  Ann           4         3
      2  Bo          5.5         1
+
+  Cue 1: Bo's solo  ^v
+    Plan: press to 6, ease to 2.
+    Reached at 8.3 s.
+
+  Reached 1 of 1 cue.
 
   """
 
@@ -27,8 +33,40 @@ fn refusal(message: Str) -> CommandResult {
 
 test "a show comes from a file or standard input" with scenarios {
   with_tool(() => {
-    expect run_command("duet") == CommandResult { stdout: duet_cast }
-    expect run_command("", input: duet) == CommandResult { stdout: duet_cast }
+    expect run_command("duet") == CommandResult { stdout: duet_report }
+    expect run_command("", input: duet) == CommandResult { stdout: duet_report }
+  })
+}
+
+test "cues with no plan are named, and the show goes on" with scenarios {
+  tangle = """
+    limit 6
+    diver Ann sinks 3 rises 1
+    diver Bo sinks 4 rises 2
+    diver Cy sinks 6.001 rises 0
+    cue ^v^ Bo alone
+    cue ^^^ Rest
+    cue vvv All down
+    """
+  expected = """
+    Cue 1: Bo alone  ^v^
+      No plan: Bo can't sink without Ann, and Ann can't rise without Bo.
+
+    Cue 2: Rest  ^^^
+      Plan: hold still.
+      Reached at 0.3 s.
+
+    Cue 3: All down  vvv
+      No plan: Cy sinks only above the tank's limit.
+
+    Reached 1 of 3 cues.
+    No plan for cue 1: Bo alone
+    No plan for cue 3: All down
+
+    """
+  with_tool(() => {
+    run = run_command("", input: tangle)
+    expect run.exit_code == 1 and run.stderr == "" and run.stdout.ends_with(expected)
   })
 }
 

@@ -1,7 +1,11 @@
 // The words that are printed around the dance.
 import unicode
-import ./pressure { in_kpa }
-import ./show { Show }
+import ./dance { Event, Outcome }
+import ./lane
+import ./obstacle { Obstacle }
+import ./pressure { Pressure, in_kpa }
+import ./show { Show, marks }
+import ./tank { Tank }
 
 pub fn cast_list(show: Show) -> Text {
   var rows: List<List<Text>> = [["lane", "diver", "sinks at", "rises at"]]
@@ -11,4 +15,65 @@ pub fn cast_list(show: Show) -> Text {
 
   listing = unicode.format_table(rows, [:right, :left, :right, :right])
   "Pressures are in kPa. The tank's limit is {in_kpa(show.limit)}.\n\n{listing}"
+}
+
+// Returns the lines that announce an event. A tick has none.
+pub fn commentary(show: Show, event: Event, tank: Tank) -> Text {
+  match event {
+    :begins(cue, plan) => "{heading(show, cue)}  {plan_in_words(tank.pressure, plan)}\n"
+    :tick => ""
+    :ends(_, :reached) => "  Reached at {in_seconds(tank.ticks)}.\n"
+    :ends(_, :missed) => "  Missed: the tank shows {marks(show.divers, tank.sunk())}.\n"
+    :ends(cue, :no_plan(reason)) => "{heading(show, cue)}  No plan: {explanation(show, reason)}.\n"
+  }
+}
+
+// Counts the cues that were reached, and names all the others.
+pub fn summary(show: Show, outcomes: [Outcome]) -> Text {
+  require outcomes.size == show.cues.size
+
+  reached = outcomes.count(outcome => outcome is :reached)
+  var text = "\nReached {reached} of {outcomes.size.with_noun("cue", "cues")}.\n"
+  for cue, outcome in outcomes {
+    match outcome {
+      :reached => {}
+      :missed => text.add("Missed cue {title(show, cue)}\n")
+      :no_plan(_) => text.add("No plan for cue {title(show, cue)}\n")
+    }
+  }
+
+  text
+}
+
+pub fn in_seconds(ticks: Int) -> Text {
+  tenths = ticks * 10 / lane.ticks_per_second
+  "{tenths / 10}.{tenths % 10} s"
+}
+
+fn title(show: Show, cue: Size) -> Text { "{cue + 1}: {show.cues[cue].name}" }
+
+fn heading(show: Show, cue: Size) -> Text {
+  "\nCue {title(show, cue)}  {marks(show.divers, show.cues[cue].sunk)}\n"
+}
+
+fn plan_in_words(start: Pressure, plan: [Pressure]) -> Text {
+  if plan.is_empty() { return "Plan: hold still." }
+
+  var changes = List<Text>(), from = start
+  for goal in plan {
+    changes.push("{if goal > from { "press" } else { "ease" }} to {in_kpa(goal)}")
+    from = goal
+  }
+
+  "Plan: {changes.join(", ")}."
+}
+
+fn explanation(show: Show, reason: Obstacle) -> Text {
+  match reason {
+    :too_stiff(stiff) => "{show.divers[stiff].name} sinks only above the tank's limit"
+    :dragged(leader, follower) => {
+      (down, up) = (show.divers[leader].name, show.divers[follower].name)
+      "{down} can't sink without {up}, and {up} can't rise without {down}"
+    }
+  }
 }

@@ -21,7 +21,11 @@ expect_text() {
 shows=$(dirname "$0")/../shows
 
 expect_exit 0 "$PROGRAM" "$shows/harbour.show"
-expect_text out Anchovy
+expect_text out 'Reached 7 of 7 cues.'
+
+expect_exit 1 "$PROGRAM" "$shows/tangle.show"
+expect_text out 'No plan for cue 2: Manta alone'
+expect_text out 'No plan for cue 4: All down'
 
 expect_exit 2 "$PROGRAM" missing
 expect_text err 'no such file or folder'
