@@ -10,8 +10,12 @@ import ./tank { Tank }
 // A cue is missed if the tank disagrees with its plan. That would take a bug in one or the other.
 pub type Outcome = reached | missed | no_plan(Obstacle)
 
-// A cue with no plan ends without beginning. The numbers are positions among the show's cues.
-pub type Event = begins(cue: Size, plan: List<Pressure>) | tick | ends(cue: Size, outcome: Outcome)
+// The numbers are positions among the show's cues. A cue with no plan ends without beginning.
+pub type Event =
+  | begins(cue: Size, plan: List<Pressure>)
+  | tick
+  | settles  // A pressure change is over, and everything is still.
+  | ends(cue: Size, outcome: Outcome)
 
 // Returns each cue's outcome. `watch` is told of each event as it happens.
 pub fn perform<E>(show: Show, watch: fn(Event, Tank) fails E) -> List<Outcome> {
@@ -31,7 +35,7 @@ pub fn perform<E>(show: Show, watch: fn(Event, Tank) fails E) -> List<Outcome> {
   for i, cue in show.cues {
     outcome: Outcome = if planner.plan(tank.pressure, tank.sunk(), cue.sunk) is some(plan) {
       watch(:begins(i, plan), tank)
-      play(edit tank, plan, cue.sunk, now => watch(:tick, now))
+      play(edit tank, plan, cue.sunk, watch)
     } else {
       reason = obstacle.find(show.divers, show.limit, cue.sunk)
         else panic("a cue with no obstacle has a plan")
@@ -45,22 +49,40 @@ pub fn perform<E>(show: Show, watch: fn(Event, Tank) fails E) -> List<Outcome> {
   outcomes
 }
 
-fn play<E>(edit tank: Tank, plan: [Pressure], wanted: Mask, watch: fn(Tank) fails E) -> Outcome {
+fn play<E>(
+  edit tank: Tank,
+  plan: [Pressure],
+  wanted: Mask,
+  watch: fn(Event, Tank) fails E,
+) -> Outcome {
   proved require every goal in plan { goal <= tank.limit }
   claim tank.limit == old tank.limit
   claim if succeeds {
     result == if shows(tank, wanted) { :reached } else { :missed }
   }
 
-  for goal in plan { tank.press_to(goal, wanted, watch) }
+  // The lamps still have to show a cue that the divers are already in.
+  if plan.is_empty() { make_change(edit tank, tank.pressure, wanted, watch) }
+  for done, goal in plan {
+    invariant if done > 0 or plan.is_empty() { tank.is_at_rest() }
 
-  // The lamps still change for a cue that the divers are already in.
-  tank.press_to(tank.pressure, wanted, watch)
+    make_change(edit tank, goal, wanted, watch)
+  }
+
   for i, lane in tank.lanes {
     if not lane.is_in_place(mask.has(wanted, i)) { return :missed }
   }
 
   :reached
+}
+
+fn make_change<E>(edit tank: Tank, goal: Pressure, wanted: Mask, watch: fn(Event, Tank) fails E) {
+  proved require goal <= tank.limit
+  claim tank.limit == old tank.limit
+  claim if succeeds { tank.is_at_rest() }
+
+  tank.press_to(goal, wanted, now => watch(:tick, now))
+  watch(:settles, tank)
 }
 
 // Each diver is motionless in its requested place, and the water is holding it there.

@@ -5,8 +5,8 @@ test "a wrong plan is found out by the tank" {
   divers = cast_of([(4000, 3000), (5000, 1000)])
   plans: List<List<Pressure>> = [[], [5500], [4999, 2000], [5500, 3001], [5500, 1000]]
   var tank = Tank(divers, 6000), another = Tank(divers, 6000)
-  expect play(edit tank, each(plans), 0b10, _ => {}) == :missed
-  expect play(edit another, [5000, 3000], 0b10, _ => {}) == :reached
+  expect play(edit tank, each(plans), 0b10, (_, _) => {}) == :missed
+  expect play(edit another, [5000, 3000], 0b10, (_, _) => {}) == :reached
 }
 
 test "every cue that can be reached is, and the tank holds still for the others" (

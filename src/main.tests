@@ -33,8 +33,18 @@ fn refusal(message: Str) -> CommandResult {
 
 test "a show comes from a file or standard input" with scenarios {
   with_tool(() => {
-    expect run_command("duet") == CommandResult { stdout: duet_report }
-    expect run_command("", input: duet) == CommandResult { stdout: duet_report }
+    expect run_command("duet --quiet") == CommandResult { stdout: duet_report }
+    expect run_command("-q", input: duet) == CommandResult { stdout: duet_report }
+  })
+}
+
+test "the dance is printed between a cue's plan and its outcome" with scenarios {
+  with_tool(() => {
+    run = run_command("duet")
+    expect run.exit_code == 0
+    expect run.stdout.count("╰") == 8  // four frames for each of the two changes
+    expect run.stdout.contains("ease to 2.\n\n    · ·   ━┳━")
+    expect run.stdout.contains("8.3 s  2 kPa\n  Reached at 8.3 s.\n")
   })
 }
 
@@ -65,7 +75,7 @@ test "cues with no plan are named, and the show goes on" with scenarios {
 
     """
   with_tool(() => {
-    run = run_command("", input: tangle)
+    run = run_command("-q", input: tangle)
     expect run.exit_code == 1 and run.stderr == "" and run.stdout.ends_with(expected)
   })
 }

@@ -17,11 +17,11 @@ pub fn cast_list(show: Show) -> Text {
   "Pressures are in kPa. The tank's limit is {in_kpa(show.limit)}.\n\n{listing}"
 }
 
-// Returns the lines that announce an event. A tick has none.
+// Returns the lines that announce the start or the end of a cue.
 pub fn commentary(show: Show, event: Event, tank: Tank) -> Text {
   match event {
     :begins(cue, plan) => "{heading(show, cue)}  {plan_in_words(tank.pressure, plan)}\n"
-    :tick => ""
+    :tick | :settles => ""
     :ends(_, :reached) => "  Reached at {in_seconds(tank.ticks)}.\n"
     :ends(_, :missed) => "  Missed: the tank shows {marks(show.divers, tank.sunk())}.\n"
     :ends(cue, :no_plan(reason)) => "{heading(show, cue)}  No plan: {explanation(show, reason)}.\n"

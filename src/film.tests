@@ -1,0 +1,35 @@
+import ./model { nested_cast }
+
+// Films all the divers sinking, or standing still if the goal is 0.
+fn film_of(diver_count: Int, goal: Int) -> Text {
+  var tank = Tank(nested_cast(diver_count), 20_000)
+  var film = Film(tank)
+  tank.press_to(goal, u64.max_value(), now => film.record(now))
+  film.develop(tank)
+}
+
+test "a strip shows the dive, and ends with the pose" {
+  expect film_of(1, 10_500) == """
+
+        ·   ━┳━             ·   ━┳━             ·   ━┳━             *   ━┳━
+      │~~~│ ┃ │           │~~~│ ┃ │           │~~~│ ┃ │           │~~~│ ┃ │
+      │ : │ ┃ │           │   │ ┃ │           │   │ ┃ │           │   │ ┃ │
+      │ o │━┻━│           │ : │━┻━│           │   │━┻━│           │   │━┻━│
+      │   │   │           │ o │   │           │ : │   │           │   │   │
+      │   │   │           │   │   │           │ o │   │           │   │   │
+      │       │           │       │           │       │           │ o     │
+      ╰───────╯           ╰───────╯           ╰───────╯           ╰───────╯
+        1                   1                   1                   1
+      3.2 s  10.5 kPa     3.7 s  10.5 kPa     4.1 s  10.5 kPa     4.7 s  10.5 kPa
+
+    """
+}
+
+test "a change that moves nobody gets one frame" { expect film_of(3, 0).count("╰") == 1 }
+
+test "frames stay on the page unless the tank itself is wider" {
+  (diver_count, frame_count) = each((5, 4), (6, 3), (15, 2), (16, 2), (35, 2), (64, 2))
+  text = film_of(diver_count, 20_000)
+  expect text.count("╰") == frame_count
+  expect text.lines().all(line => line.char_count() <= max(80, 2 * diver_count + 9))
+}
