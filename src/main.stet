@@ -1,11 +1,13 @@
-// divers [SHOW] [--quiet]
+// divers [SHOW] [--quiet | --live]
 //
 // Reads a show from the named file or standard input, and performs it.
 import cli
 import io
 import system
-import ./dance
+import tasks
+import ./dance { Event }
 import ./film { Film }
+import ./live { Screen }
 import ./report
 import ./show { Show }
 import ./tank { Tank }
@@ -14,7 +16,8 @@ import ./tank { Tank }
 data Options {
   file: cli.File?,  // the limit, the divers and the cues (default: standard input)
   quiet: Bool,      // print the plans and outcomes, with no pictures
-}
+  live: Bool,       // animate the tank in real time, in place of printing stills
+} where not (quiet and live), "choose either --quiet or --live"
 
 Options is cli.Cli { file as "SHOW", quiet as "-q --quiet" }
 
@@ -24,14 +27,44 @@ const lost_output: u8 = 3
 
 fn read_source(file: cli.File?) -> List<u8> { io.reader_or_stdin(file?.path()).read_all() }
 
+// How the dance itself is shown, between each cue's plan and its outcome.
+type View = hidden | stills(Film) | animated(Screen)
+
+fn View.new(options: Options, tonight: Show) -> View {
+  if options.quiet { return :hidden }
+  if options.live {
+    :animated(Screen())
+  } else {
+    :stills(Film(Tank(tonight.divers, tonight.limit)))
+  }
+}
+
+fn View.follow(edit self, event: Event, tank: Tank, add: fn([u8]) fails io.Error) {
+  match edit self {
+    :hidden => {}
+    :stills(film) => match event {
+      :begins(_, _) | :ends(_, _) => {}
+      :tick => film.record(tank)
+      :settles => add(film.develop(tank))
+    }
+    :animated(screen) => match event {
+      :begins(_, _) | :ends(_, _) => screen = Screen()
+      :tick => if live.is_frame_due(tank) {
+        add(screen.frame(tank))
+        _ = tasks.sleep(live.frame_time)
+      }
+      :settles => add(screen.frame(tank))
+    }
+  }
+}
+
 // Returns true if every cue was reached.
-fn present(tonight: Show, is_quiet: Bool, add: fn([u8]) fails io.Error) -> Bool {
+fn present(tonight: Show, options: Options, add: fn([u8]) fails io.Error) -> Bool {
   add(report.cast_list(tonight))
-  var film = Film(Tank(tonight.divers, tonight.limit))
-  outcomes = dance.perform(tonight, (event, tank) => match event {
-    :begins(_, _) | :ends(_, _) => add(report.commentary(tonight, event, tank))
-    :tick => if not is_quiet { film.record(tank) }
-    :settles => if not is_quiet { add(film.develop(tank)) }
+  var view = View(options, tonight)
+  outcomes = dance.perform(tonight, (event, tank) => {
+    if event is :begins(_, _) | :ends(_, _) { add(report.commentary(tonight, event, tank)) }
+    view.follow(event, tank, add)
   })
 
   add(report.summary(tonight, outcomes))
@@ -51,7 +84,7 @@ fn main() -> u8 {
   }
 
   var is_complete = false
-  io.with_stdout(add => { is_complete = present(tonight, options.quiet, add) }) catch e {
+  io.with_stdout(add => { is_complete = present(tonight, options, add) }) catch e {
     return complain(lost_output, "the output is incomplete: {e}")
   }
 
