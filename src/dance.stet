@@ -21,18 +21,11 @@ pub type Event =
 pub fn perform<E>(show: Show, watch: fn(Event, Tank) fails E) -> List<Outcome> {
   claim if succeeds { result.size == show.cues.size }
 
-  // A cue has no plan only if no pressures could reach it (obstacle.no_pressures_get_past).
-  claim if succeeds {
-    every i, outcome in result {
-      if outcome is :no_plan(reason) {
-        obstacle.find(show.divers, show.limit, show.cues[i].sunk) == reason
-      }
-    }
-  }
-
   planner = Planner(show.divers, show.limit)
   var tank = Tank(show.divers, show.limit), outcomes = List<Outcome>()
   for i, cue in show.cues {
+    invariant holds_the_cast(tank, show) and tank.is_at_rest()
+
     outcome: Outcome = if planner.plan(tank.pressure, tank.sunk(), cue.sunk) is some(plan) {
       watch(:begins(i, plan), tank)
       play(edit tank, plan, cue.sunk, watch)
@@ -42,11 +35,25 @@ pub fn perform<E>(show: Show, watch: fn(Event, Tank) fails E) -> List<Outcome> {
       :no_plan(reason)
     }
 
-    watch(:ends(i, outcome), tank)
+    end_cue(show, i, outcome, tank, watch)
     outcomes.push(outcome)
   }
 
   outcomes
+}
+
+// Every outcome is announced here, so this is where it has to be true of the show that was asked
+// for.
+fn end_cue<E>(show: Show, cue: Size, outcome: Outcome, tank: Tank, watch: fn(Event, Tank) fails E) {
+  proved require cue < show.cues.size and holds_the_cast(tank, show)
+  proved require match outcome {
+    :reached => shows(tank, show.cues[cue].sunk)
+    :missed => not shows(tank, show.cues[cue].sunk)
+    // Then no pressures could reach it, by obstacle.no_pressures_get_past.
+    :no_plan(reason) => obstacle.find(show.divers, show.limit, show.cues[cue].sunk) == reason
+  }
+
+  watch(:ends(cue, outcome), tank)
 }
 
 fn play<E>(
@@ -55,16 +62,16 @@ fn play<E>(
   wanted: Mask,
   watch: fn(Event, Tank) fails E,
 ) -> Outcome {
-  proved require every goal in plan { goal <= tank.limit }
-  claim tank.limit == old tank.limit
+  proved require tank.is_at_rest() and every goal in plan { goal <= tank.limit }
+  claim is_same_tank(tank, old tank)
   claim if succeeds {
-    result == if shows(tank, wanted) { :reached } else { :missed }
+    tank.is_at_rest() and result == if shows(tank, wanted) { :reached } else { :missed }
   }
 
   // The lamps still have to show a cue that the divers are already in.
   if plan.is_empty() { make_change(edit tank, tank.pressure, wanted, watch) }
-  for done, goal in plan {
-    invariant if done > 0 or plan.is_empty() { tank.is_at_rest() }
+  for goal in plan {
+    invariant is_same_tank(tank, old tank) and tank.is_at_rest()
 
     make_change(edit tank, goal, wanted, watch)
   }
@@ -77,8 +84,8 @@ fn play<E>(
 }
 
 fn make_change<E>(edit tank: Tank, goal: Pressure, wanted: Mask, watch: fn(Event, Tank) fails E) {
-  proved require goal <= tank.limit
-  claim tank.limit == old tank.limit
+  proved require tank.is_at_rest() and goal <= tank.limit
+  claim is_same_tank(tank, old tank)
   claim if succeeds { tank.is_at_rest() }
 
   tank.press_to(goal, wanted, now => watch(:tick, now))
@@ -96,4 +103,16 @@ spec fn shows(tank: Tank, wanted: Mask) -> Bool {
         each_lane.depth == 0 and tank.pressure < each_lane.diver.sinks_at
       }
   }
+}
+
+spec fn holds_the_cast(tank: Tank, show: Show) -> Bool {
+  tank.limit == show.limit
+    and tank.lanes.size == show.divers.size
+    and every i, each_lane in tank.lanes { each_lane.diver == show.divers[i] }
+}
+
+spec fn is_same_tank(now: Tank, before: Tank) -> Bool {
+  now.limit == before.limit
+    and now.lanes.size == before.lanes.size
+    and every i, each_lane in now.lanes { each_lane.diver == before.lanes[i].diver }
 }

@@ -30,13 +30,13 @@ pub fn Tank.is_at_rest(self) -> Bool { @lanes.all(lane => lane.is_resting(@press
 // Drives the piston to `goal`, and goes on until the divers and the lamps are still. `wanted` is
 // only for the lamps. `watch` sees the tank after each tick.
 pub fn Tank.press_to<E>(edit self, goal: Pressure, wanted: Mask, watch: fn(Tank) fails E) {
-  proved require goal <= @limit
+  proved require @is_at_rest() and goal <= @limit
   claim @limit == old @limit and @lanes.size == old @lanes.size
   claim every i, lane in @lanes { lane.diver == (old @lanes)[i].diver }
   claim if succeeds { @pressure == goal and @is_at_rest() }
 
   // The divers end up where their thresholds say.
-  claim if succeeds and (old self).is_at_rest() {
+  claim if succeeds {
     every i, lane in @lanes {
       lane.is_sunk() == show.ends_sunk(lane.diver, (old @lanes)[i].is_sunk(), goal)
     }
