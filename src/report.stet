@@ -33,7 +33,8 @@ pub fn summary(show: Show, outcomes: [Outcome]) -> Text {
   require outcomes.size == show.cues.size
 
   reached = outcomes.count(outcome => outcome is :reached)
-  var text = "\nReached {reached} of {outcomes.size.with_noun("cue", "cues")}.\n"
+  noun = if outcomes.size == 1 { "cue" } else { "cues" }
+  var text = "\nReached {reached} of {outcomes.size} {noun}.\n"
   for cue, outcome in outcomes {
     match outcome {
       :reached => {}
