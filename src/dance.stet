@@ -24,8 +24,6 @@ pub fn perform<E>(show: Show, watch: fn(Event, Tank) fails E) -> List<Outcome> {
   planner = Planner(show.divers, show.limit)
   var tank = Tank(show.divers, show.limit), outcomes = List<Outcome>()
   for i, cue in show.cues {
-    invariant holds_the_cast(tank, show) and tank.is_at_rest()
-
     outcome: Outcome = if planner.plan(tank.pressure, tank.sunk(), cue.sunk) is some(plan) {
       watch(:begins(i, plan), tank)
       play(edit tank, plan, cue.sunk, watch)

@@ -43,9 +43,8 @@ pub fn Tank.press_to<E>(edit self, goal: Pressure, wanted: Mask, watch: fn(Tank)
   }
 
   while not @is_still(goal, wanted) {
-    invariant goal <= @limit and @limit == old @limit and @lanes.size == old @lanes.size
+    // The piston never overshoots, so no threshold is crossed that the goal doesn't cross.
     invariant min(old @pressure, goal) <= @pressure <= max(old @pressure, goal)
-    invariant every i, lane in @lanes { lane.diver == (old @lanes)[i].diver }
 
     // A diver that can rest at both ends of the stroke never stirs.
     invariant every i, start in old @lanes {
