@@ -18,3 +18,20 @@ The spec is a short brief. These are the guesses that matter most.
 5. Every cue with no plan is named, and a cue is said to have no plan only if no pressures within
    the limit could reach it.
 6. A plan reaches its cue in the fewest pressure changes.
+
+## Other rules that a user would notice
+- Where several pressures would do for a step of a plan, the piston takes the nearest.
+- The piston stops halfway between two thresholds, counting 0 and the limit as thresholds, and at
+  most 0.5 kPa past the highest diver's. It stops right on one only if nothing else has that effect.
+- The piston moves at 5 kPa a second, and waits for the divers and lamps to be still before it moves
+  again. Times count from the start of the show.
+- A lane is as deep as the gap between its diver's thresholds, about 10 cm for each kPa. Pictures draw
+  each lane to its own scale, and number it by its last digit.
+- A cue that the divers are already in has the plan "hold still", and is still judged by the tank.
+- If the tank ever disagreed with a plan, the cue would be named as missed.
+- A cue with no plan gets one reason, even if there are several.
+- A show needs one limit and at least one diver, and may have no cues. Divers come before cues, and
+  no two have the same name, ignoring case. A diver may sink above the limit.
+- `#` starts a comment only at the start of a line. Names can't have control characters.
+- The first mistake in a show is reported with its line, and nothing is performed.
+- Stills fit in 80 columns for up to 35 divers. A wider tank is printed whole.
