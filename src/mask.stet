@@ -14,9 +14,14 @@ pub inline fn has(mask: Mask, lane: Int) -> Bool {
 // Returns the positions of the items that pass the test.
 pub inline fn of<T>(items: [T], passes: fn(T) -> Bool) -> Mask {
   require items.size <= capacity
+  claim every lane in 0..capacity {
+    has_bit(result, lane) == (lane < items.size and passes(items[lane]))
+  }
 
   var mask: Mask = 0
   for lane, item in items {
+    invariant every i in 0..capacity { has_bit(mask, i) == (i < lane and passes(items[i])) }
+
     mask |= if passes(item) { u64(1) << lane } else { 0 }
   }
 

@@ -93,6 +93,15 @@ fn Draft.add_diver(edit self, name: Str, sinks_at: Pressure, rises_at: Pressure)
 }
 
 fn Draft.add_cue(edit self, marks: Str, take name: Text) {
+  claim succeeds
+    == (marks.size == old @divers.size and every mark in marks.bytes { mark is '^' | 'v' })
+  claim if succeeds {
+    @cues.size == old @cues.size + 1
+      and @cues[..@cues.size - 1] == old @cues
+      and @cues[@cues.size - 1].name == name
+      and spells(marks.bytes, @cues[@cues.size - 1].sunk)
+  }
+
   if marks.bytes.any(mark => mark != '^' and mark != 'v') { fail Mistake.bad_cue }
   if marks.size != @divers.size { fail Mistake.wrong_width }
   @cues.push(Cue { name, sunk: mask.of(marks.bytes, mark => mark == 'v') })
@@ -100,10 +109,21 @@ fn Draft.add_cue(edit self, marks: Str, take name: Text) {
 
 // Writes an arrangement as a cue line does.
 pub fn marks(divers: Cast, sunk: Mask) -> Text {
+  claim result.size == divers.size and spells(result.bytes, sunk)
+
   var text = ""
   for lane in 0..divers.size {
+    invariant text.size == lane and spells(text.bytes, sunk)
+
     text.push(if mask.has(sunk, lane) { 'v' } else { '^' })
   }
 
   text
+}
+
+// The marks, from left to right, stand for the mask's bits from the lowest up.
+spec fn spells(text: [u8], sunk: Mask) -> Bool {
+  every lane, mark in text {
+    mark == if has_bit(sunk, lane) { 'v' } else { '^' }
+  }
 }

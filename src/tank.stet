@@ -23,7 +23,13 @@ pub fn Tank.new(divers: Cast, limit: Pressure) -> Tank {
   Tank { limit, lanes: divers.map(diver => Lane(diver)) }
 }
 
-pub fn Tank.sunk(self) -> Mask { mask.of(@lanes, lane => lane.is_sunk()) }
+pub fn Tank.sunk(self) -> Mask {
+  claim every i in 0..mask.capacity {
+    has_bit(result, i) == (i < @lanes.size and @lanes[i].depth == lane.floor_depth(@lanes[i].diver))
+  }
+
+  mask.of(@lanes, lane => lane.is_sunk())
+}
 
 pub fn Tank.is_at_rest(self) -> Bool { @lanes.all(lane => lane.is_resting(@pressure)) }
 
