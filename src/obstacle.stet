@@ -2,6 +2,7 @@
 import ./mask { Mask }
 import ./pressure { Pressure }
 import ./show { Cast, Diver }
+import ./thresholds { is_sunk_after, reaches }
 
 // The numbers are lanes.
 pub type Obstacle =
@@ -37,21 +38,11 @@ spec fn is_in_the_way(obstacle: Obstacle, divers: [Diver], limit: Int, wanted: M
   }
 }
 
-// Where a diver is, if it floats when the show begins and the piston then visits each pressure.
-spec fn is_sunk_after(diver: Diver, pressures: [Int]) -> Bool {
-  last = pressures.last() else return false
-  show.ends_sunk(diver, is_sunk_after(diver, pressures[..pressures.size - 1]), last)
-}
-
 // If a cue has an obstacle, then whatever the piston does within the limit, a diver is out of
 // place.
 pub proof fn no_pressures_get_past(divers: Cast, limit: Pressure, wanted: Mask, pressures: [Int]) {
   require every pressure in pressures { pressure <= limit }
-  claim if find(divers, limit, wanted) is not none {
-    any lane in 0..divers.size {
-      is_sunk_after(divers[lane], pressures) != has_bit(wanted, lane)
-    }
-  }
+  claim if find(divers, limit, wanted) is not none { not reaches(divers, 0, pressures, wanted) }
 
   match find(divers, limit, wanted) {
     some(:too_stiff(lane)) => never_sinks(divers[lane], pressures)
@@ -62,10 +53,10 @@ pub proof fn no_pressures_get_past(divers: Cast, limit: Pressure, wanted: Mask, 
 
 proof fn never_sinks(diver: Diver, pressures: [Int]) {
   require every pressure in pressures { pressure < diver.sinks_at }
-  claim not is_sunk_after(diver, pressures)
+  claim not is_sunk_after(diver, false, pressures)
 }
 
 proof fn always_follows(leader: Diver, follower: Diver, pressures: [Int]) {
   require follower.sinks_at <= leader.sinks_at, follower.rises_at <= leader.rises_at
-  claim if is_sunk_after(leader, pressures) { is_sunk_after(follower, pressures) }
+  claim if is_sunk_after(leader, false, pressures) { is_sunk_after(follower, false, pressures) }
 }

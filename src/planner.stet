@@ -6,7 +6,8 @@
 // which no later change forces. There are only a few such masks for each diver.
 import ./mask { Mask }
 import ./pressure { Pressure }
-import ./show { Cast }
+import ./show { Cast, Diver }
+import ./thresholds { are_within, is_sunk_after, reaches }
 
 // How far the piston goes past the last diver's threshold, if the limit leaves room.
 const top_margin = 500
@@ -15,10 +16,19 @@ const top_margin = 500
 data Setting { pressure: Pressure, sinks: Mask, raises: Mask }
 
 fn Setting.new(divers: Cast, pressure: Pressure) -> Setting {
+  claim result.pressure == pressure and result.is_true_of(divers)
+
   Setting {
     pressure,
     sinks: mask.of(divers, diver => pressure >= diver.sinks_at),
     raises: mask.of(divers, diver => pressure <= diver.rises_at),
+  }
+}
+
+spec fn Setting.is_true_of(self, divers: [Diver]) -> Bool {
+  every lane in 0..mask.capacity {
+    has_bit(@sinks, lane) == (lane < divers.size and @pressure >= divers[lane].sinks_at)
+      and has_bit(@raises, lane) == (lane < divers.size and @pressure <= divers[lane].rises_at)
   }
 }
 
@@ -28,15 +38,19 @@ fn Setting.applied_to(self, sunk: Mask) -> Mask { (sunk | @sinks) & ~@raises }
 fn Setting.misplaces(self, wanted: Mask) -> Mask { (@sinks & ~wanted) | (@raises & wanted) }
 
 // There's one setting for each effect that a pressure within the limit can have, lowest first.
-pub type Planner { pub readonly limit: Pressure, settings: List<Setting> }
-  claim every setting in @settings { setting.pressure <= @limit }
+pub type Planner {
+  pub readonly divers: Cast,
+  pub readonly limit: Pressure,
+  settings: List<Setting>,
+}
+  claim every setting in @settings { setting.pressure <= @limit and setting.is_true_of(@divers) }
 
 pub fn Planner.new(divers: Cast, limit: Pressure) -> Planner {
-  claim result.limit == limit
+  claim result.divers == divers and result.limit == limit
 
-  thresholds = divers.flat_map(diver => [diver.rises_at, diver.sinks_at])
-  top = min(limit, (thresholds.max() else 0) + 2 * top_margin)
-  var edges = thresholds.filter(threshold => threshold < top) + [0, top]
+  levels = divers.flat_map(diver => [diver.rises_at, diver.sinks_at])
+  top = min(limit, (levels.max() else 0) + 2 * top_margin)
+  var edges = levels.filter(level => level < top) + [0, top]
   edges.sort()
   edges.dedup()
 
@@ -52,18 +66,27 @@ pub fn Planner.new(divers: Cast, limit: Pressure) -> Planner {
   }
 
   settings.sort_by(setting => setting.pressure)
-  Planner { limit, settings }
+  Planner { divers, limit, settings }
 }
 
 // Returns the pressures to visit in order, or none if no pressures within the limit would do. The
 // divers in `sunk` start on the bottom, and all of them are at rest under `pressure`.
 pub fn Planner.plan(self, pressure: Pressure, sunk: Mask, wanted: Mask) -> List<Pressure>? {
   claim if result is some(goals) {
-    every goal in goals { goal <= @limit }
+    are_within(goals, @limit) and reaches(@divers, sunk, goals, wanted)
   }
 
+  milestones = try @search(sunk, wanted)
   var plan = List<Pressure>(), pressure_now = pressure, sunk_now = sunk
-  for milestone in try @search(sunk, wanted) {
+  for done, milestone in milestones {
+    invariant plan.size == done and are_within(plan, @limit)
+    invariant reaches(@divers, sunk, plan, sunk_now)
+    invariant if done == 0 {
+      sunk_now == sunk
+    } else {
+      (sunk_now ^ wanted) & milestones[done - 1] == 0
+    }
+
     // The search tried only the extremes, which can send divers up and down for nothing.
     gentlest = @settings
         .filter(setting => (setting.applied_to(sunk_now) ^ wanted) & milestone == 0)
@@ -83,9 +106,19 @@ data Node { open: Mask, next: Size? }
 // Returns a milestone for each change of a shortest plan: the divers that have to be in their
 // wanted places once that change is made.
 fn Planner.search(self, sunk: Mask, wanted: Mask) -> List<Mask>? {
-  everyone = Mask.max_value()
+  claim if result is some(milestones) {
+    if milestones.last() is some(last) {
+      is_everyone(last, @divers)
+    } else {
+      reaches(@divers, sunk, [], wanted)
+    }
+  }
+
+  everyone = mask.of(@divers, _ => true)
   var queue: List<Node> = [Node { open: everyone, next: none }], seen = Set.of([everyone]), head = 0
   while head < queue.size {
+    invariant queue.size > 0 and queue[0].open == everyone and is_tree(queue)
+
     open = queue[head].open
     if (sunk ^ wanted) & open == 0 { return milestones_after(queue, head) }
 
@@ -106,11 +139,27 @@ fn Planner.search(self, sunk: Mask, wanted: Mask) -> List<Mask>? {
 }
 
 fn milestones_after(nodes: [Node], first: Size) -> List<Mask> {
+  proved require first < nodes.size and is_tree(nodes)
+  claim (result.last() else nodes[first].open) == nodes[0].open
+
   var milestones = List<Mask>(), at = first
   while nodes[at].next is some(next) {
+    invariant at < nodes.size and (milestones.last() else nodes[first].open) == nodes[at].open
+
     milestones.push(nodes[next].open)
     at = next
   }
 
   milestones
+}
+
+spec fn is_everyone(open: Mask, divers: [Diver]) -> Bool {
+  every lane in 0..mask.capacity { has_bit(open, lane) == (lane < divers.size) }
+}
+
+// Every node leads to an earlier one, and so in the end to the first, which is the cue.
+spec fn is_tree(nodes: [Node]) -> Bool {
+  every at, node in nodes {
+    if node.next is some(next) { next < at } else { at == 0 }
+  }
 }

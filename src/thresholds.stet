@@ -1,0 +1,21 @@
+// What the piston does to the divers, going by their thresholds alone. These are words for claims.
+// No code uses them, so the planner, the obstacles and the tank are all held to the same rule.
+import ./mask { Mask }
+import ./show { Diver, ends_sunk }
+
+// Where a diver is once the piston has visited each pressure in turn.
+pub spec fn is_sunk_after(diver: Diver, was_sunk: Bool, pressures: [Int]) -> Bool {
+  last = pressures.last() else return was_sunk
+  ends_sunk(diver, is_sunk_after(diver, was_sunk, pressures[..pressures.size - 1]), last)
+}
+
+// Visiting the pressures takes the divers from the arrangement `sunk` to the arrangement `wanted`.
+pub spec fn reaches(divers: [Diver], sunk: Mask, pressures: [Int], wanted: Mask) -> Bool {
+  every lane, diver in divers {
+    is_sunk_after(diver, has_bit(sunk, lane), pressures) == has_bit(wanted, lane)
+  }
+}
+
+pub spec fn are_within(pressures: [Int], limit: Int) -> Bool {
+  every pressure in pressures { 0 <= pressure <= limit }
+}
