@@ -6,36 +6,9 @@
 // which no later change forces. There are only a few such masks for each diver.
 import ./mask { Mask }
 import ./pressure { Pressure }
+import ./settings { Setting }
 import ./show { Cast, Diver }
 import ./thresholds { are_within, is_sunk_after, reaches }
-
-// How far the piston goes past the last diver's threshold, if the limit leaves room.
-const top_margin = 500
-
-// A place for the piston, with the divers that it forces down and those that it forces up.
-data Setting { pressure: Pressure, sinks: Mask, raises: Mask }
-
-fn Setting.new(divers: Cast, pressure: Pressure) -> Setting {
-  claim result.pressure == pressure and result.is_true_of(divers)
-
-  Setting {
-    pressure,
-    sinks: mask.of(divers, diver => pressure >= diver.sinks_at),
-    raises: mask.of(divers, diver => pressure <= diver.rises_at),
-  }
-}
-
-spec fn Setting.is_true_of(self, divers: [Diver]) -> Bool {
-  every lane in 0..mask.capacity {
-    has_bit(@sinks, lane) == (lane < divers.size and @pressure >= divers[lane].sinks_at)
-      and has_bit(@raises, lane) == (lane < divers.size and @pressure <= divers[lane].rises_at)
-  }
-}
-
-fn Setting.applied_to(self, sunk: Mask) -> Mask { (sunk | @sinks) & ~@raises }
-
-// Returns the divers that this setting forces away from their wanted places.
-fn Setting.misplaces(self, wanted: Mask) -> Mask { (@sinks & ~wanted) | (@raises & wanted) }
 
 // There's one setting for each effect that a pressure within the limit can have, lowest first.
 pub type Planner {
@@ -43,30 +16,12 @@ pub type Planner {
   pub readonly limit: Pressure,
   settings: List<Setting>,
 }
-  claim every setting in @settings { setting.pressure <= @limit and setting.is_true_of(@divers) }
+  claim settings.are_complete(@settings, @divers, @limit)
 
 pub fn Planner.new(divers: Cast, limit: Pressure) -> Planner {
   claim result.divers == divers and result.limit == limit
 
-  levels = divers.flat_map(diver => [diver.rises_at, diver.sinks_at])
-  top = min(limit, (levels.max() else 0) + 2 * top_margin)
-  var edges = levels.filter(level => level < top) + [0, top]
-  edges.sort()
-  edges.dedup()
-
-  // A diver barely stirs at its exact threshold. So the pressures halfway between two edges come
-  // first, and an edge itself is used only if none of them has the same effect.
-  halfway = List.filled_by(edges.size - 1, i => (edges[i] + edges[i + 1]) / 2)
-  var settings = List<Setting>()
-  for pressure in halfway + edges {
-    setting = Setting(divers, pressure)
-    if not settings.any(other => other.sinks == setting.sinks and other.raises == setting.raises) {
-      settings.push(setting)
-    }
-  }
-
-  settings.sort_by(setting => setting.pressure)
-  Planner { divers, limit, settings }
+  Planner { divers, limit, settings: settings.list(divers, limit) }
 }
 
 // Returns the pressures to visit in order, or none if no pressures within the limit would do. The

@@ -19,3 +19,15 @@ pub spec fn reaches(divers: [Diver], sunk: Mask, pressures: [Int], wanted: Mask)
 pub spec fn are_within(pressures: [Int], limit: Int) -> Bool {
   every pressure in pressures { 0 <= pressure <= limit }
 }
+
+// No diver can tell the two pressures apart.
+pub spec fn act_alike(divers: [Diver], one: Int, other: Int) -> Bool {
+  every diver in divers {
+    (one >= diver.sinks_at) == (other >= diver.sinks_at)
+      and (one <= diver.rises_at) == (other <= diver.rises_at)
+  }
+}
+
+pub spec fn is_threshold(divers: [Diver], pressure: Int) -> Bool {
+  any diver in divers { pressure == diver.sinks_at or pressure == diver.rises_at }
+}
