@@ -4,11 +4,13 @@
 // could meet all 2^n arrangements. But a diver ends up wherever the last pressure that forced it
 // put it. So going backward, all that matters is the mask of the divers that are still *open*,
 // which no later change forces. There are only a few such masks for each diver.
+part proofs/planner
+
 import ./mask { Mask }
 import ./pressure { Pressure }
 import ./settings { Setting }
 import ./show { Cast, Diver }
-import ./thresholds { are_within, is_sunk_after, reaches }
+import ./thresholds { act_alike, are_within, can_rest, is_sunk_after, reaches }
 
 // There's one setting for each effect that a pressure within the limit can have, lowest first.
 pub type Planner {
@@ -27,11 +29,19 @@ pub fn Planner.new(divers: Cast, limit: Pressure) -> Planner {
 // Returns the pressures to visit in order, or none if no pressures within the limit would do. The
 // divers in `sunk` start on the bottom, and all of them are at rest under `pressure`.
 pub fn Planner.plan(self, pressure: Pressure, sunk: Mask, wanted: Mask) -> List<Pressure>? {
+  proved require can_rest(@divers, sunk, pressure)
   claim if result is some(goals) {
     are_within(goals, @limit) and reaches(@divers, sunk, goals, wanted)
   }
 
-  milestones = try @search(sunk, wanted)
+  // If any pressures would do, there's a plan, and it has no more changes than they do.
+  claim every rival: List<Pressure> {
+    if are_within(rival, @limit) and reaches(@divers, sunk, rival, wanted) {
+      result is some(goals) and goals.size <= rival.size
+    }
+  }
+
+  milestones = try @search(proof_only(pressure), sunk, wanted)
   var plan = List<Pressure>(), pressure_now = pressure, sunk_now = sunk
   for done, milestone in milestones {
     invariant plan.size == done and are_within(plan, @limit)
@@ -55,12 +65,10 @@ pub fn Planner.plan(self, pressure: Pressure, sunk: Mask, wanted: Mask) -> List<
   plan
 }
 
-// The divers in `open` have to be in place before the change that leads to the node at `next`.
-data Node { open: Mask, next: Size? }
-
 // Returns a milestone for each change of a shortest plan: the divers that have to be in their
 // wanted places once that change is made.
-fn Planner.search(self, sunk: Mask, wanted: Mask) -> List<Mask>? {
+fn Planner.search(self, start: ProofOnly<Int>, sunk: Mask, wanted: Mask) -> List<Mask>? {
+  proved require can_rest(@divers, sunk, start)
   claim if result is some(milestones) {
     if milestones.last() is some(last) {
       is_everyone(last, @divers)
@@ -69,52 +77,122 @@ fn Planner.search(self, sunk: Mask, wanted: Mask) -> List<Mask>? {
     }
   }
 
-  everyone = mask.of(@divers, _ => true)
-  var queue: List<Node> = [Node { open: everyone, next: none }], seen = Set.of([everyone]), head = 0
-  while head < queue.size {
-    invariant queue.size > 0 and queue[0].open == everyone and is_tree(queue)
-
-    open = queue[head].open
-    if (sunk ^ wanted) & open == 0 { return milestones_after(queue, head) }
-
-    // A shortest plan goes up and down by turns, and it still works if a peak is made higher or a
-    // dip lower, so long as that misplaces no open diver. So only those two extremes are tried.
-    lowest = @settings.first_where(setting => setting.misplaces(wanted) & open == 0)
-    highest = @settings.last_where(setting => setting.misplaces(wanted) & open == 0)
-    for extreme in [lowest, highest] {
-      setting = extreme else continue
-      still_open = open & ~(setting.sinks | setting.raises)
-      if seen.add(still_open) { queue.push(Node { open: still_open, next: head }) }
+  claim every rival: List<Pressure> {
+    if are_within(rival, @limit) and reaches(@divers, sunk, rival, wanted) {
+      result is some(milestones) and milestones.size <= rival.size
     }
-
-    head += 1
   }
 
+  everyone = mask.of(@divers, _ => true)
+  var queue = Queue(everyone)
+  while queue.head < queue.nodes.size {
+    invariant queue.nodes[0].open == everyone
+    invariant every node in queue.nodes { node.open & ~everyone == 0 }
+    invariant every at in 0..queue.head { @is_expanded(queue.nodes, queue.nodes[at], sunk, wanted) }
+
+    node = queue.nodes[queue.head]
+    if (sunk ^ wanted) & node.open == 0 {
+      proof none_is_shorter(self, start, sunk, queue, wanted)
+      return queue.milestones()
+    }
+
+    spec earlier = queue
+    [before_dip, before_peak] = @steps_back(node.open, wanted)
+    queue.add(before_dip)
+    queue.add(before_peak)
+    proof stay_expanded(self, earlier, queue, sunk, wanted)
+    queue.head += 1
+  }
+
+  proof none_is_shorter(self, start, sunk, queue, wanted)
   none
 }
 
-fn milestones_after(nodes: [Node], first: Size) -> List<Mask> {
-  proved require first < nodes.size and is_tree(nodes)
-  claim (result.last() else nodes[first].open) == nodes[0].open
+// Returns the divers that would be open one change earlier, if that change is a dip or a peak.
+//
+// A shortest plan goes up and down by turns, and it still works if a peak is made higher or a dip
+// lower, so long as that misplaces no open diver. So only those two extremes are tried.
+fn Planner.steps_back(self, open: Mask, wanted: Mask) -> [Mask; 2] {
+  claim result[0] & ~open == 0 and result[1] & ~open == 0
+  claim never panics
+  claim terminates
+  claim every pressure in 0..=@limit {
+    if misplaces_none(@divers, pressure, open, wanted) {
+      every lane, diver in @divers {
+        (if has_bit(result[0], lane) { has_bit(open, lane) and pressure > diver.rises_at })
+          and if has_bit(result[1], lane) { has_bit(open, lane) and pressure < diver.sinks_at }
+      }
+    }
+  }
 
-  var milestones = List<Mask>(), at = first
-  while nodes[at].next is some(next) {
-    invariant at < nodes.size and (milestones.last() else nodes[first].open) == nodes[at].open
+  prove every pressure in 0..=@limit {
+    if misplaces_none(@divers, pressure, open, wanted) {
+      any setting in @settings {
+        setting.misplaces(wanted) & open == 0 and act_alike(@divers, pressure, setting.pressure)
+      }
+    }
+  } by {
+    a_setting_will_do(self, pressure, open, wanted)
+  }
 
-    milestones.push(nodes[next].open)
+  lowest = @settings.first_where(setting => setting.misplaces(wanted) & open == 0)
+  highest = @settings.last_where(setting => setting.misplaces(wanted) & open == 0)
+  (some(dip), some(peak)) = (lowest, highest) else return [open, open]
+  prove dip.is_true_of(@divers) and peak.is_true_of(@divers)
+  prove every setting in @settings {
+    if setting.misplaces(wanted) & open == 0 { dip.pressure <= setting.pressure <= peak.pressure }
+  }
+
+  [open & ~dip.forces(), open & ~peak.forces()]
+}
+
+// The divers in `open` have to be in place before the change that leads to the node at `next`.
+// `changes` counts the changes from here to the cue.
+data Node { open: Mask, next: Size?, changes: Size }
+
+// Every node that the search has met. Those before `head` are done with.
+type Queue { nodes: List<Node>, seen: Set<Mask>, head: Size }
+  claim @nodes.size > 0
+    and @head <= @nodes.size
+    and is_tree(@nodes)
+    and is_by_distance(@nodes, @head)
+  claim every open: Mask {
+    @seen.has(open) == any node in @nodes { node.open == open }
+  }
+
+fn Queue.new(open: Mask) -> Queue {
+  Queue { nodes: [Node { open, next: none, changes: 0 }], seen: Set.of([open]), head: 0 }
+}
+
+// Adds a node that leads to the head, unless its mask has been met already.
+fn Queue.add(edit self, open: Mask) {
+  proved require @head < @nodes.size
+  claim @head == old @head and (old @nodes).is_prefix_of(@nodes)
+  claim every at in (old @nodes.size)..@nodes.size {
+    @nodes[at].open == open and @nodes[at].next == @head
+  }
+
+  claim has_node(@nodes, open, @nodes[@head].changes + 1)
+
+  if @seen.add(open) {
+    @nodes.push(Node { open, next: @head, changes: @nodes[@head].changes + 1 })
+  }
+}
+
+// Returns the masks on the way from the head to the cue.
+fn Queue.milestones(self) -> List<Mask> {
+  proved require @head < @nodes.size
+  claim (result.last() else @nodes[@head].open) == @nodes[0].open
+  claim result.size == @nodes[@head].changes
+
+  var milestones = List<Mask>(), at = @head
+  while @nodes[at].next is some(next) {
+    invariant at < @nodes.size and (milestones.last() else @nodes[@head].open) == @nodes[at].open
+    invariant milestones.size + @nodes[at].changes == @nodes[@head].changes
+
+    milestones.push(@nodes[next].open)
     at = next
   }
 
   milestones
-}
-
-spec fn is_everyone(open: Mask, divers: [Diver]) -> Bool {
-  every lane in 0..mask.capacity { has_bit(open, lane) == (lane < divers.size) }
-}
-
-// Every node leads to an earlier one, and so in the end to the first, which is the cue.
-spec fn is_tree(nodes: [Node]) -> Bool {
-  every at, node in nodes {
-    if node.next is some(next) { next < at } else { at == 0 }
-  }
 }

@@ -29,6 +29,8 @@ pub spec fn Setting.is_true_of(self, divers: [Diver]) -> Bool {
 
 pub fn Setting.applied_to(self, sunk: Mask) -> Mask { (sunk | @sinks) & ~@raises }
 
+pub fn Setting.forces(self) -> Mask { @sinks | @raises }
+
 // Returns the divers that this setting forces away from their wanted places.
 pub fn Setting.misplaces(self, wanted: Mask) -> Mask { (@sinks & ~wanted) | (@raises & wanted) }
 

@@ -31,3 +31,10 @@ pub spec fn act_alike(divers: [Diver], one: Int, other: Int) -> Bool {
 pub spec fn is_threshold(divers: [Diver], pressure: Int) -> Bool {
   any diver in divers { pressure == diver.sinks_at or pressure == diver.rises_at }
 }
+
+// The pressure would move no diver in this arrangement.
+pub spec fn can_rest(divers: [Diver], sunk: Mask, pressure: Int) -> Bool {
+  every lane, diver in divers {
+    ends_sunk(diver, has_bit(sunk, lane), pressure) == has_bit(sunk, lane)
+  }
+}

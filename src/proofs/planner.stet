@@ -1,0 +1,154 @@
+// Why the search finds a shortest plan.
+part of planner
+
+spec fn is_everyone(open: Mask, divers: [Diver]) -> Bool {
+  every lane in 0..mask.capacity { has_bit(open, lane) == (lane < divers.size) }
+}
+
+// Every node leads to an earlier one, and so in the end to the first, which is the cue.
+spec fn is_tree(nodes: [Node]) -> Bool {
+  every at, node in nodes {
+    if node.next is some(next) {
+      next < at and node.changes == nodes[next].changes + 1
+    } else {
+      at == 0 and node.changes == 0
+    }
+  }
+}
+
+// The search is breadth first.
+spec fn is_by_distance(nodes: [Node], head: Int) -> Bool {
+  every j in 0..nodes.size {
+    (every i in 0..j { nodes[i].changes <= nodes[j].changes })
+      and if 0 <= head < nodes.size { nodes[j].changes <= nodes[head].changes + 1 }
+  }
+}
+
+// The divers aren't yet as this node needs them, and both steps back from it have been queued.
+spec fn Planner.is_expanded(self, nodes: [Node], node: Node, sunk: Mask, wanted: Mask) -> Bool {
+  before = @steps_back(node.open, wanted)
+  not places(@divers, sunk, [], node.open, wanted)
+    and has_node(nodes, before[0], node.changes + 1)
+    and has_node(nodes, before[1], node.changes + 1)
+}
+
+spec fn has_node(nodes: [Node], open: Mask, most_changes: Int) -> Bool {
+  any node in nodes { node.open == open and node.changes <= most_changes }
+}
+
+spec fn misplaces_none(divers: [Diver], pressure: Int, open: Mask, wanted: Mask) -> Bool {
+  every lane, diver in divers {
+    if has_bit(open, lane) {
+      show.ends_sunk(diver, has_bit(wanted, lane), pressure) == has_bit(wanted, lane)
+    }
+  }
+}
+
+// The pressures put the open divers in their wanted places.
+spec fn places(divers: [Diver], sunk: Mask, pressures: [Int], open: Mask, wanted: Mask) -> Bool {
+  every lane, diver in divers {
+    if has_bit(open, lane) {
+      is_sunk_after(diver, has_bit(sunk, lane), pressures) == has_bit(wanted, lane)
+    }
+  }
+}
+
+proof fn stay_expanded(planner: Planner, earlier: Queue, later: Queue, sunk: Mask, wanted: Mask) {
+  require earlier.nodes.is_prefix_of(later.nodes)
+  require every at in 0..earlier.head {
+    planner.is_expanded(earlier.nodes, earlier.nodes[at], sunk, wanted)
+  }
+
+  claim every at in 0..earlier.head {
+    planner.is_expanded(later.nodes, later.nodes[at], sunk, wanted)
+  }
+}
+
+proof fn a_setting_will_do(planner: Planner, pressure: Int, open: Mask, wanted: Mask) {
+  require 0 <= pressure <= planner.limit, misplaces_none(planner.divers, pressure, open, wanted)
+  claim any setting in planner.settings {
+    setting.misplaces(wanted) & open == 0 and act_alike(planner.divers, pressure, setting.pressure)
+  }
+
+  prove every setting in planner.settings {
+    if act_alike(planner.divers, pressure, setting.pressure) {
+      setting.misplaces(wanted) & open == 0
+    }
+  }
+}
+
+// Only the extremes need trying. If the last change went down, it sank nobody, so the lowest
+// setting leaves open only divers that were in place before it. If it went up, the highest does.
+proof fn an_extreme_will_do(
+  planner: Planner,
+  start: Int,
+  sunk: Mask,
+  rival: [Int],
+  open: Mask,
+  wanted: Mask,
+) {
+  require can_rest(planner.divers, sunk, start), are_within(rival, planner.limit), rival.size > 0
+  require places(planner.divers, sunk, rival, open, wanted)
+
+  spec before = planner.steps_back(open, wanted)
+  spec earlier = rival[..rival.size - 1]
+  claim places(planner.divers, sunk, earlier, before[0], wanted)
+    or places(planner.divers, sunk, earlier, before[1], wanted)
+
+  last = rival[rival.size - 1]
+  prove misplaces_none(planner.divers, last, open, wanted)
+  if last <= (earlier.last() else start) {
+    prove places(planner.divers, sunk, earlier, before[0], wanted)
+  } else {
+    prove places(planner.divers, sunk, earlier, before[1], wanted)
+  }
+}
+
+// Follows a rival plan backward through the nodes, until it gets to one that's still waiting.
+proof fn follow_back(
+  planner: Planner,
+  start: Int,
+  sunk: Mask,
+  rival: [Int],
+  nodes: [Node],
+  head: Int,
+  wanted: Mask,
+) {
+  require can_rest(planner.divers, sunk, start), are_within(rival, planner.limit)
+  require 0 <= head <= nodes.size, is_by_distance(nodes, head)
+  require every at in 0..head { planner.is_expanded(nodes, nodes[at], sunk, wanted) }
+  decreases rival.size
+  claim every at in 0..nodes.size {
+    if places(planner.divers, sunk, rival, nodes[at].open, wanted) {
+      head < nodes.size and nodes[head].changes <= nodes[at].changes + rival.size
+    }
+  }
+
+  if rival.size > 0 {
+    follow_back(planner, start, sunk, rival[..rival.size - 1], nodes, head, wanted)
+    prove every at in 0..head {
+      if places(planner.divers, sunk, rival, nodes[at].open, wanted) {
+        head < nodes.size and nodes[head].changes <= nodes[at].changes + rival.size
+      }
+    } by {
+      an_extreme_will_do(planner, start, sunk, rival, nodes[at].open, wanted)
+    }
+  }
+}
+
+// No pressures reach the cue in fewer changes than the head is from it. None reach it at all if the
+// queue has run out.
+proof fn none_is_shorter(planner: Planner, start: Int, sunk: Mask, queue: Queue, wanted: Mask) {
+  require can_rest(planner.divers, sunk, start), is_everyone(queue.nodes[0].open, planner.divers)
+  require every at in 0..queue.head {
+    planner.is_expanded(queue.nodes, queue.nodes[at], sunk, wanted)
+  }
+
+  claim every rival: List<Pressure> {
+    if are_within(rival, planner.limit) and reaches(planner.divers, sunk, rival, wanted) {
+      queue.head < queue.nodes.size and queue.nodes[queue.head].changes <= rival.size
+    }
+  } by {
+    follow_back(planner, start, sunk, rival, queue.nodes, queue.head, wanted)
+  }
+}
