@@ -1,8 +1,10 @@
 // Why an arrangement has no plan. This looks only at the thresholds, so it checks the search too.
+part proofs/obstacle
+
 import ./mask { Mask }
 import ./pressure { Pressure }
 import ./show { Cast, Diver }
-import ./thresholds { is_sunk_after, reaches }
+import ./thresholds { are_within, is_sunk_after, reaches }
 
 // The numbers are lanes.
 pub type Obstacle =
@@ -11,6 +13,7 @@ pub type Obstacle =
 
 pub fn find(divers: Cast, limit: Pressure, wanted: Mask) -> Obstacle? {
   claim if result is some(obstacle) { is_in_the_way(obstacle, divers, limit, wanted) }
+  claim (result is none) == is_clear(divers, limit, wanted)
 
   for lane, diver in divers {
     if not mask.has(wanted, lane) { continue }
@@ -22,6 +25,17 @@ pub fn find(divers: Cast, limit: Pressure, wanted: Mask) -> Obstacle? {
   }
 
   none
+}
+
+// Each diver that's wanted down can be sunk, and parted from each one that's wanted up.
+pub spec fn is_clear(divers: [Diver], limit: Int, wanted: Mask) -> Bool {
+  every lane, down in divers {
+    if has_bit(wanted, lane) {
+      down.sinks_at <= limit and every other_lane, up in divers {
+        has_bit(wanted, other_lane) or up.sinks_at > down.sinks_at or up.rises_at > down.rises_at
+      }
+    }
+  }
 }
 
 // The obstacle's reason is true, and names divers that the cue really asks that of.
@@ -51,12 +65,14 @@ pub proof fn no_pressures_get_past(divers: Cast, limit: Pressure, wanted: Mask, 
   }
 }
 
-proof fn never_sinks(diver: Diver, pressures: [Int]) {
-  require every pressure in pressures { pressure < diver.sinks_at }
-  claim not is_sunk_after(diver, false, pressures)
-}
+// If a cue has no obstacle, some pressures within the limit reach it, wherever the divers start.
+pub proof fn some_pressures_reach(divers: Cast, limit: Pressure, sunk: Mask, wanted: Mask) {
+  require is_clear(divers, limit, wanted)
+  claim any pressures: List<Pressure> {
+    are_within(pressures, limit) and reaches(divers, sunk, pressures, wanted)
+  }
 
-proof fn always_follows(leader: Diver, follower: Diver, pressures: [Int]) {
-  require follower.sinks_at <= leader.sinks_at, follower.rises_at <= leader.rises_at
-  claim if is_sunk_after(leader, false, pressures) { is_sunk_after(follower, false, pressures) }
+  pressures = route(divers, limit, wanted, range_list(0, divers.size))
+  prove reaches(divers, sunk, pressures, wanted)
+  is_a_list(divers, limit, sunk, pressures, wanted)
 }
