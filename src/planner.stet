@@ -30,6 +30,8 @@ pub fn Planner.new(divers: Cast, limit: Pressure) -> Planner {
 // divers in `sunk` start on the bottom, and all of them are at rest under `pressure`.
 pub fn Planner.plan(self, pressure: Pressure, sunk: Mask, wanted: Mask) -> List<Pressure>? {
   proved require can_rest(@divers, sunk, pressure)
+  claim never panics except [Queue.add]  // That's only if its Set has billions of masks.
+  claim terminates
   claim if result is some(goals) {
     are_within(goals, @limit) and reaches(@divers, sunk, goals, wanted)
   }
@@ -52,17 +54,34 @@ pub fn Planner.plan(self, pressure: Pressure, sunk: Mask, wanted: Mask) -> List<
       (sunk_now ^ wanted) & milestones[done - 1] == 0
     }
 
-    // The search tried only the extremes, which can send divers up and down for nothing.
-    gentlest = @settings
-        .filter(setting => (setting.applied_to(sunk_now) ^ wanted) & milestone == 0)
-        .min_by(setting => (setting.pressure - pressure_now).abs())
-      else panic("the search found a setting for each milestone")
+    spec astray = if done == 0 { sunk ^ wanted } else { ~milestones[done - 1] }
+    proof can_be_met(self, astray, sunk_now, milestone, wanted)
+    gentlest = @gentlest(pressure_now, sunk_now, milestone, wanted)
     plan.push(gentlest.pressure)
     pressure_now = gentlest.pressure
     sunk_now = gentlest.applied_to(sunk_now)
   }
 
   plan
+}
+
+// Returns the nearest setting that puts the milestone's divers in their wanted places. The search
+// tried only the extremes, which can send divers up and down for nothing.
+fn Planner.gentlest(
+  self,
+  pressure: Pressure,
+  sunk: Mask,
+  milestone: Mask,
+  wanted: Mask,
+) -> Setting {
+  proved require any setting in @settings { setting.meets(sunk, milestone, wanted) }
+  claim never panics
+  claim @settings.has(result) and result.meets(sunk, milestone, wanted)
+
+  candidates = @settings.filter(setting => setting.meets(sunk, milestone, wanted))
+  prove candidates.size > 0
+  candidates.min_by(setting => (setting.pressure - pressure).abs())
+    else panic("the search found a setting for each milestone")
 }
 
 // Returns a milestone for each change of a shortest plan: the divers that have to be in their
@@ -83,6 +102,8 @@ fn Planner.search(self, start: ProofOnly<Int>, sunk: Mask, wanted: Mask) -> List
     }
   }
 
+  claim if result is some(milestones) { @can_follow(sunk ^ wanted, milestones, wanted) }
+
   everyone = mask.of(@divers, _ => true)
   var queue = Queue(everyone)
   while queue.head < queue.nodes.size {
@@ -90,12 +111,18 @@ fn Planner.search(self, start: ProofOnly<Int>, sunk: Mask, wanted: Mask) -> List
     invariant every node in queue.nodes { node.open & ~everyone == 0 }
     invariant every at in 0..queue.head { @is_expanded(queue.nodes, queue.nodes[at], sunk, wanted) }
 
+    invariant @has_true_links(queue.nodes, wanted)
+    decreases Size.largest() - queue.head
+
     node = queue.nodes[queue.head]
     if (sunk ^ wanted) & node.open == 0 {
       proof none_is_shorter(self, start, sunk, queue, wanted)
-      return queue.milestones()
+      milestones = queue.milestones()
+      proof links_can_be_followed(self, queue, sunk, milestones, wanted)
+      return milestones
     }
 
+    proof is_unfinished(@divers, sunk, node.open, everyone, wanted)
     spec earlier = queue
     [before_dip, before_peak] = @steps_back(node.open, wanted)
     queue.add(before_dip)
@@ -116,6 +143,7 @@ fn Planner.steps_back(self, open: Mask, wanted: Mask) -> [Mask; 2] {
   claim result[0] & ~open == 0 and result[1] & ~open == 0
   claim never panics
   claim terminates
+  claim every earlier in result { earlier == open or @can_fix(~earlier, open, wanted) }
   claim every pressure in 0..=@limit {
     if misplaces_none(@divers, pressure, open, wanted) {
       every lane, diver in @divers {
@@ -169,7 +197,7 @@ fn Queue.add(edit self, open: Mask) {
   proved require @head < @nodes.size
   claim @head == old @head and (old @nodes).is_prefix_of(@nodes)
   claim every at in (old @nodes.size)..@nodes.size {
-    @nodes[at].open == open and @nodes[at].next == @head
+    @nodes[at].open == open and @nodes[at].next == @head and open != @nodes[@head].open
   }
 
   claim has_node(@nodes, open, @nodes[@head].changes + 1)
@@ -184,11 +212,13 @@ fn Queue.milestones(self) -> List<Mask> {
   proved require @head < @nodes.size
   claim (result.last() else @nodes[@head].open) == @nodes[0].open
   claim result.size == @nodes[@head].changes
+  claim is_path(@nodes, @nodes[@head].open, result)
 
   var milestones = List<Mask>(), at = @head
   while @nodes[at].next is some(next) {
     invariant at < @nodes.size and (milestones.last() else @nodes[@head].open) == @nodes[at].open
     invariant milestones.size + @nodes[at].changes == @nodes[@head].changes
+    invariant is_path(@nodes, @nodes[@head].open, milestones)
 
     milestones.push(@nodes[next].open)
     at = next

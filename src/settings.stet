@@ -29,6 +29,11 @@ pub spec fn Setting.is_true_of(self, divers: [Diver]) -> Bool {
 
 pub fn Setting.applied_to(self, sunk: Mask) -> Mask { (sunk | @sinks) & ~@raises }
 
+// Returns true if this setting leaves the milestone's divers in their wanted places.
+pub fn Setting.meets(self, sunk: Mask, milestone: Mask, wanted: Mask) -> Bool {
+  (@applied_to(sunk) ^ wanted) & milestone == 0
+}
+
 pub fn Setting.forces(self) -> Mask { @sinks | @raises }
 
 // Returns the divers that this setting forces away from their wanted places.

@@ -53,6 +53,11 @@ spec fn places(divers: [Diver], sunk: Mask, pressures: [Int], open: Mask, wanted
   }
 }
 
+proof fn is_unfinished(divers: Cast, sunk: Mask, open: Mask, everyone: Mask, wanted: Mask) {
+  require is_everyone(everyone, divers), open & ~everyone == 0, (sunk ^ wanted) & open != 0
+  claim not places(divers, sunk, [], open, wanted)
+}
+
 proof fn stay_expanded(planner: Planner, earlier: Queue, later: Queue, sunk: Mask, wanted: Mask) {
   require earlier.nodes.is_prefix_of(later.nodes)
   require every at in 0..earlier.head {
@@ -151,4 +156,63 @@ proof fn none_is_shorter(planner: Planner, start: Int, sunk: Mask, queue: Queue,
   } by {
     follow_back(planner, start, sunk, rival, queue.nodes, queue.head, wanted)
   }
+}
+
+// One change can put the milestone's divers in place, if only those in `astray` are out of place.
+spec fn Planner.can_fix(self, astray: Mask, milestone: Mask, wanted: Mask) -> Bool {
+  any setting in @settings {
+    setting.misplaces(wanted) & milestone == 0 and astray & milestone & ~setting.forces() == 0
+  }
+}
+
+spec fn Planner.can_follow(self, astray: Mask, milestones: [Mask], wanted: Mask) -> Bool {
+  every i, milestone in milestones {
+    @can_fix(if i == 0 { astray } else { ~milestones[i - 1] }, milestone, wanted)
+  }
+}
+
+spec fn Planner.has_true_links(self, nodes: [Node], wanted: Mask) -> Bool {
+  every node in nodes {
+    if node.next is some(next) {
+      next < nodes.size and @can_fix(~node.open, nodes[next].open, wanted)
+    }
+  }
+}
+
+spec fn is_link(nodes: [Node], from: Mask, to: Mask) -> Bool {
+  any node in nodes {
+    node.open == from and node.next is some(next) and next < nodes.size and nodes[next].open == to
+  }
+}
+
+spec fn is_path(nodes: [Node], first: Mask, rest: [Mask]) -> Bool {
+  every i, open in rest {
+    is_link(nodes, if i == 0 { first } else { rest[i - 1] }, open)
+  }
+}
+
+proof fn links_can_be_followed(
+  planner: Planner,
+  queue: Queue,
+  sunk: Mask,
+  milestones: [Mask],
+  wanted: Mask,
+) {
+  require queue.head < queue.nodes.size, (sunk ^ wanted) & queue.nodes[queue.head].open == 0
+  require planner.has_true_links(queue.nodes, wanted)
+  require is_path(queue.nodes, queue.nodes[queue.head].open, milestones)
+  claim planner.can_follow(sunk ^ wanted, milestones, wanted)
+
+  prove every i, milestone in milestones {
+    planner.can_fix(
+      ~(if i == 0 { queue.nodes[queue.head].open } else { milestones[i - 1] }),
+      milestone,
+      wanted,
+    )
+  }
+}
+
+proof fn can_be_met(planner: Planner, astray: Mask, sunk: Mask, milestone: Mask, wanted: Mask) {
+  require planner.can_fix(astray, milestone, wanted), (sunk ^ wanted) & ~astray == 0
+  claim any setting in planner.settings { setting.meets(sunk, milestone, wanted) }
 }
