@@ -1,13 +1,14 @@
 // Plans each cue, plays the plan in the tank, and judges the cue by what the tank then shows.
 import ./lane
 import ./mask { Mask }
-import ./obstacle { Obstacle }
+import ./obstacle { Obstacle, is_clear }
 import ./planner { Planner }
 import ./pressure { Pressure }
-import ./show { Show }
+import ./show { Cue, Show }
 import ./tank { Tank }
+import ./thresholds { can_reach, can_rest, is_shortest, is_sunk_after }
 
-// A cue is missed if the tank disagrees with its plan. That would take a bug in one or the other.
+// A cue is missed if the tank disagrees with its plan. `perform` is proved never to miss one.
 pub type Outcome = reached | missed | no_plan(Obstacle)
 
 // The numbers are positions among the show's cues. A cue with no plan ends without beginning.
@@ -19,20 +20,24 @@ pub type Event =
 
 // Returns each cue's outcome. `watch` is told of each event as it happens.
 pub fn perform<E>(show: Show, watch: fn(Event, Tank) fails E) -> List<Outcome> {
-  claim if succeeds { result.size == show.cues.size }
+  claim if succeeds { are_due(show, result) }
+
+  // Each cue is judged once and in order, and the list holds just what was announced.
+  claim before end_cue(_, cue) { cue == end_cue.calls.size }
+  claim if succeeds { end_cue.calls.size == show.cues.size }
+  claim if succeeds {
+    every end_cue(_, cue, outcome) returned _ { result.get(cue) == outcome }
+  }
 
   planner = Planner(show.divers, show.limit)
   var tank = Tank(show.divers, show.limit), outcomes = List<Outcome>()
-  for i, cue in show.cues {
-    outcome: Outcome = if planner.plan(tank.pressure, tank.sunk(), cue.sunk) is some(plan) {
-      watch(:begins(i, plan), tank)
-      play(edit tank, plan, cue.sunk, watch)
-    } else {
-      reason = obstacle.find(show.divers, show.limit, cue.sunk)
-        else panic("a cue with no obstacle has a plan")
-      :no_plan(reason)
-    }
+  for i in 0..show.cues.size {
+    invariant is_ready(tank, show)
+    invariant outcomes.size == i and every cue, outcome in outcomes { is_due(show, cue, outcome) }
+    invariant end_cue.calls.size == i
+    invariant every end_cue(_, cue, outcome) returned _ { outcomes.get(cue) == outcome }
 
+    outcome = attempt(edit tank, show, i, planner, watch)
     end_cue(show, i, outcome, tank, watch)
     outcomes.push(outcome)
   }
@@ -40,16 +45,73 @@ pub fn perform<E>(show: Show, watch: fn(Event, Tank) fails E) -> List<Outcome> {
   outcomes
 }
 
+// A cue is reached if any pressures within the limit could reach it. Otherwise it has no plan.
+pub spec fn is_due(show: Show, cue: Int, outcome: Outcome) -> Bool {
+  Cue { sunk: wanted, .. } = show.cues.get(cue) else return false
+  if can_reach(show.divers, show.limit, 0, wanted) {
+    outcome is :reached
+  } else {
+    outcome is :no_plan(_)
+  }
+}
+
+pub spec fn are_due(show: Show, outcomes: [Outcome]) -> Bool {
+  outcomes.size == show.cues.size and every cue, outcome in outcomes { is_due(show, cue, outcome) }
+}
+
+fn attempt<E>(
+  edit tank: Tank,
+  show: Show,
+  cue: Size,
+  planner: Planner,
+  watch: fn(Event, Tank) fails E,
+) -> Outcome {
+  proved require cue < show.cues.size
+    and planner.divers == show.divers
+    and planner.limit == show.limit
+  proved require is_ready(tank, show)
+  claim if succeeds {
+    is_ready(tank, show) and is_due(show, cue, result) and is_judged(tank, show, cue, result)
+  }
+
+  claim if succeeds and result is :no_plan(_) { identical(tank, old tank) }
+
+  wanted = show.cues[cue].sunk
+  proof obstacle.only_obstacles_matter(show.divers, show.limit, 0, wanted)
+  proof obstacle.only_obstacles_matter(show.divers, show.limit, tank.sunk(), wanted)
+  prove can_rest(show.divers, tank.sunk(), tank.pressure)
+  plan =
+    planner.plan(tank.pressure, tank.sunk(), wanted) else return :no_plan(obstacle_to(show, wanted))
+  begin_cue(show, cue, plan, tank, watch)
+  play(edit tank, plan, wanted, watch)
+}
+
+fn obstacle_to(show: Show, wanted: Mask) -> Obstacle {
+  proved require not is_clear(show.divers, show.limit, wanted)
+  claim never panics
+
+  obstacle.find(show.divers, show.limit, wanted) else panic("a cue with no obstacle has a plan")
+}
+
+// Every plan is announced here, so this is where it has to be shortest, for the tank as it stands.
+fn begin_cue<E>(
+  show: Show,
+  cue: Size,
+  plan: [Pressure],
+  tank: Tank,
+  watch: fn(Event, Tank) fails E,
+) {
+  proved require cue < show.cues.size and holds_the_cast(tank, show)
+  proved require is_shortest(show.divers, show.limit, tank.sunk(), plan, show.cues[cue].sunk)
+
+  watch(:begins(cue, plan), tank)
+}
+
 // Every outcome is announced here, so this is where it has to be true of the show that was asked
 // for.
 fn end_cue<E>(show: Show, cue: Size, outcome: Outcome, tank: Tank, watch: fn(Event, Tank) fails E) {
   proved require cue < show.cues.size and holds_the_cast(tank, show)
-  proved require match outcome {
-    :reached => shows(tank, show.cues[cue].sunk)
-    :missed => not shows(tank, show.cues[cue].sunk)
-    // Then no pressures could reach it, by obstacle.no_pressures_get_past.
-    :no_plan(reason) => obstacle.find(show.divers, show.limit, show.cues[cue].sunk) == reason
-  }
+  proved require is_judged(tank, show, cue, outcome) and is_due(show, cue, outcome)
 
   watch(:ends(cue, outcome), tank)
 }
@@ -66,10 +128,13 @@ fn play<E>(
     tank.is_at_rest() and result == if shows(tank, wanted) { :reached } else { :missed }
   }
 
+  claim if succeeds { has_visited(tank, old tank, plan) }
+
   // The lamps still have to show a cue that the divers are already in.
   if plan.is_empty() { make_change(edit tank, tank.pressure, wanted, watch) }
-  for goal in plan {
+  for done, goal in plan {
     invariant is_same_tank(tank, old tank) and tank.is_at_rest()
+    invariant has_visited(tank, old tank, plan[..done])
 
     make_change(edit tank, goal, wanted, watch)
   }
@@ -84,10 +149,34 @@ fn play<E>(
 fn make_change<E>(edit tank: Tank, goal: Pressure, wanted: Mask, watch: fn(Event, Tank) fails E) {
   proved require tank.is_at_rest() and goal <= tank.limit
   claim is_same_tank(tank, old tank)
-  claim if succeeds { tank.is_at_rest() }
+  claim if succeeds { tank.is_at_rest() and has_visited(tank, old tank, [goal]) }
 
   tank.press_to(goal, wanted, now => watch(:tick, now))
   watch(:settles, tank)
+}
+
+// The outcome is true of the tank, or of the show's thresholds.
+spec fn is_judged(tank: Tank, show: Show, cue: Int, outcome: Outcome) -> Bool {
+  Cue { sunk: wanted, .. } = show.cues.get(cue) else return false
+  match outcome {
+    :reached => shows(tank, wanted)
+    :missed => not shows(tank, wanted)
+    :no_plan(reason) => obstacle.find(show.divers, show.limit, wanted) == reason
+  }
+}
+
+// The simulated divers have gone where their thresholds say that these pressures take them.
+spec fn has_visited(now: Tank, before: Tank, pressures: [Int]) -> Bool {
+  now.lanes.size == before.lanes.size and every i, start in before.lanes {
+    now.lanes[i].is_sunk() == is_sunk_after(start.diver, start.is_sunk(), pressures)
+  }
+}
+
+// How the tank is between two cues.
+spec fn is_ready(tank: Tank, show: Show) -> Bool {
+  holds_the_cast(tank, show)
+    and tank.is_at_rest()
+    and is_clear(show.divers, show.limit, tank.sunk())
 }
 
 // Each diver is motionless in its requested place, and the water is holding it there.

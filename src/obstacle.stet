@@ -4,7 +4,7 @@ part proofs/obstacle
 import ./mask { Mask }
 import ./pressure { Pressure }
 import ./show { Cast, Diver }
-import ./thresholds { are_within, is_sunk_after, reaches }
+import ./thresholds { are_within, can_reach, is_sunk_after, reaches }
 
 // The numbers are lanes.
 pub type Obstacle =
@@ -12,6 +12,7 @@ pub type Obstacle =
   | dragged(leader: Size, follower: Size)  // the follower is wanted up, and its leader down
 
 pub fn find(divers: Cast, limit: Pressure, wanted: Mask) -> Obstacle? {
+  claim never panics
   claim if result is some(obstacle) { is_in_the_way(obstacle, divers, limit, wanted) }
   claim (result is none) == is_clear(divers, limit, wanted)
 
@@ -53,26 +54,44 @@ spec fn is_in_the_way(obstacle: Obstacle, divers: [Diver], limit: Int, wanted: M
 }
 
 // If a cue has an obstacle, then whatever the piston does within the limit, a diver is out of
-// place.
-pub proof fn no_pressures_get_past(divers: Cast, limit: Pressure, wanted: Mask, pressures: [Int]) {
-  require every pressure in pressures { pressure <= limit }
-  claim if find(divers, limit, wanted) is not none { not reaches(divers, 0, pressures, wanted) }
+// place. That's so from the opening arrangement, and from any other that has no obstacle.
+pub proof fn no_pressures_get_past(
+  divers: Cast,
+  limit: Pressure,
+  sunk: Mask,
+  wanted: Mask,
+  pressures: [Int],
+) {
+  require is_clear(divers, limit, sunk), every pressure in pressures { pressure <= limit }
+  claim if find(divers, limit, wanted) is not none { not reaches(divers, sunk, pressures, wanted) }
 
   match find(divers, limit, wanted) {
     some(:too_stiff(lane)) => never_sinks(divers[lane], pressures)
-    some(:dragged(leader, follower)) => always_follows(divers[leader], divers[follower], pressures)
+    some(:dragged(leader, follower)) => always_follows(
+      divers[leader],
+      has_bit(sunk, leader),
+      divers[follower],
+      has_bit(sunk, follower),
+      pressures,
+    )
     none => {}
   }
 }
 
-// If a cue has no obstacle, some pressures within the limit reach it, wherever the divers start.
-pub proof fn some_pressures_reach(divers: Cast, limit: Pressure, sunk: Mask, wanted: Mask) {
-  require is_clear(divers, limit, wanted)
-  claim any pressures: List<Pressure> {
-    are_within(pressures, limit) and reaches(divers, sunk, pressures, wanted)
-  }
+// Nothing but an obstacle stops a cue, and earlier cues make no difference to whether one does.
+pub proof fn only_obstacles_matter(divers: Cast, limit: Pressure, sunk: Mask, wanted: Mask) {
+  require is_clear(divers, limit, sunk)
+  claim can_reach(divers, limit, sunk, wanted) == is_clear(divers, limit, wanted)
 
-  pressures = route(divers, limit, wanted, range_list(0, divers.size))
-  prove reaches(divers, sunk, pressures, wanted)
-  is_a_list(divers, limit, sunk, pressures, wanted)
+  if is_clear(divers, limit, wanted) {
+    pressures = route(divers, limit, wanted, range_list(0, divers.size))
+    prove reaches(divers, sunk, pressures, wanted)
+    is_a_list(divers, limit, sunk, pressures, wanted)
+  } else {
+    prove every pressures: List<Pressure> {
+      if are_within(pressures, limit) { not reaches(divers, sunk, pressures, wanted) }
+    } by {
+      no_pressures_get_past(divers, limit, sunk, wanted, pressures)
+    }
+  }
 }

@@ -10,7 +10,9 @@ import ./mask { Mask }
 import ./pressure { Pressure }
 import ./settings { Setting }
 import ./show { Cast, Diver }
-import ./thresholds { act_alike, are_within, can_rest, is_sunk_after, reaches }
+import ./thresholds {
+  act_alike, are_within, can_reach, can_rest, is_shortest, is_sunk_after, reaches,
+}
 
 // There's one setting for each effect that a pressure within the limit can have, lowest first.
 pub type Planner {
@@ -32,16 +34,8 @@ pub fn Planner.plan(self, pressure: Pressure, sunk: Mask, wanted: Mask) -> List<
   proved require can_rest(@divers, sunk, pressure)
   claim never panics except [Queue.add]  // That's only if its Set has billions of masks.
   claim terminates
-  claim if result is some(goals) {
-    are_within(goals, @limit) and reaches(@divers, sunk, goals, wanted)
-  }
-
-  // If any pressures would do, there's a plan, and it has no more changes than they do.
-  claim every rival: List<Pressure> {
-    if are_within(rival, @limit) and reaches(@divers, sunk, rival, wanted) {
-      result is some(goals) and goals.size <= rival.size
-    }
-  }
+  claim if result is some(goals) { is_shortest(@divers, @limit, sunk, goals, wanted) }
+  claim if result is none { not can_reach(@divers, @limit, sunk, wanted) }
 
   milestones = try @search(proof_only(pressure), sunk, wanted)
   var plan = List<Pressure>(), pressure_now = pressure, sunk_now = sunk

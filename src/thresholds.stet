@@ -1,6 +1,7 @@
 // What the piston does to the divers, going by their thresholds alone. These are words for claims.
 // No code uses them, so the planner, the obstacles and the tank are all held to the same rule.
 import ./mask { Mask }
+import ./pressure { Pressure }
 import ./show { Diver, ends_sunk }
 
 // Where a diver is once the piston has visited each pressure in turn.
@@ -36,5 +37,24 @@ pub spec fn is_threshold(divers: [Diver], pressure: Int) -> Bool {
 pub spec fn can_rest(divers: [Diver], sunk: Mask, pressure: Int) -> Bool {
   every lane, diver in divers {
     ends_sunk(diver, has_bit(sunk, lane), pressure) == has_bit(sunk, lane)
+  }
+}
+
+// Rule 6: the plan reaches the arrangement within the limit, and nothing shorter does.
+pub spec fn is_shortest(
+  divers: [Diver],
+  limit: Int,
+  sunk: Mask,
+  plan: [Int],
+  wanted: Mask,
+) -> Bool {
+  are_within(plan, limit) and reaches(divers, sunk, plan, wanted) and every rival: List<Pressure> {
+    if are_within(rival, limit) and reaches(divers, sunk, rival, wanted) { plan.size <= rival.size }
+  }
+}
+
+pub spec fn can_reach(divers: [Diver], limit: Int, sunk: Mask, wanted: Mask) -> Bool {
+  any pressures: List<Pressure> {
+    are_within(pressures, limit) and reaches(divers, sunk, pressures, wanted)
   }
 }

@@ -6,18 +6,25 @@ proof fn never_sinks(diver: Diver, pressures: [Int]) {
   claim not is_sunk_after(diver, false, pressures)
 }
 
-proof fn always_follows(leader: Diver, follower: Diver, pressures: [Int]) {
+proof fn always_follows(
+  leader: Diver,
+  was_sunk: Bool,
+  follower: Diver,
+  was_too: Bool,
+  pressures: [Int],
+) {
   require follower.sinks_at <= leader.sinks_at, follower.rises_at <= leader.rises_at
-  claim if is_sunk_after(leader, false, pressures) { is_sunk_after(follower, false, pressures) }
+  require if was_sunk { was_too }
+  claim if is_sunk_after(leader, was_sunk, pressures) {
+    is_sunk_after(follower, was_too, pressures)
+  }
 }
 
 proof fn is_a_list(divers: Cast, limit: Pressure, sunk: Mask, route: List<Pressure>, wanted: Mask) {
   require route.size <= mask.capacity,
     are_within(route, limit),
     reaches(divers, sunk, route, wanted)
-  claim any pressures: List<Pressure> {
-    are_within(pressures, limit) and reaches(divers, sunk, pressures, wanted)
-  }
+  claim can_reach(divers, limit, sunk, wanted)
 }
 
 // Pressures that place the divers in these lanes, one with each change. It's a slow plan, but all
