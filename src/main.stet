@@ -11,6 +11,7 @@ import ./live { Screen }
 import ./report
 import ./show { Show }
 import ./tank { Tank }
+import ./thresholds { can_reach }
 
 // Choreographs a tank of bottle divers with one piston, and prints the dance.
 data Options {
@@ -60,6 +61,13 @@ fn View.follow(edit self, event: Event, tank: Tank, add: fn([u8]) fails io.Error
 
 // Returns true if every cue was reached.
 fn present(tonight: Show, options: Options, add: fn([u8]) fails io.Error) -> Bool {
+  claim if succeeds { result == is_possible(tonight) }
+  claim before report.summary(shown, outcomes) {
+    shown == tonight and dance.are_due(tonight, outcomes)
+  }
+
+  claim if succeeds { report.summary returned _ }
+
   add(report.cast_list(tonight))
   var view = View(options, tonight)
   outcomes = dance.perform(tonight, (event, tank) => {
@@ -71,11 +79,21 @@ fn present(tonight: Show, options: Options, add: fn([u8]) fails io.Error) -> Boo
   outcomes.all(outcome => outcome is :reached)
 }
 
+spec fn is_possible(tonight: Show) -> Bool {
+  every cue in tonight.cues { can_reach(tonight.divers, tonight.limit, 0, cue.sunk) }
+}
+
 fn complain(exit_code: u8, message: Str) -> u8 {
   io.report(exit_code, "divers: {system.unquoted_line(message)}")
 }
 
 fn main() -> u8 {
+  claim every show.parse(_) returned tonight {
+    result == if io.with_stdout failed _ { 3 } else if is_possible(tonight) { 0 } else { 1 }
+  }
+
+  claim every show.parse(_) failed _ { result == 2 }
+
   options = cli.read<Options>("divers") catch e { return cli.report(e) }
   source = read_source(options.file) catch e { return complain(bad_input, "{e}") }
   tonight = show.parse(source) catch e {

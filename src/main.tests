@@ -1,5 +1,6 @@
 // These tests run the real main on a simulated machine.
 import server/scenarios { CommandResult, run_command, start_command }
+import ./model { Level, crowded_cast, distances, sunk_after }
 
 const duet = """
   limit 10
@@ -89,6 +90,70 @@ test "cues with no plan are named, and the show goes on" with scenarios {
   with_tool(() => {
     run = run_command("-q", input: tangle)
     expect run.exit_code == 1 and run.stderr == "" and run.stdout.ends_with(expected)
+  })
+}
+
+// Returns the pressures on a printed plan's line, in pascals, and checks the verb before each.
+fn read_plan(line: Str, start: Int) -> List<Int> {
+  if line == "  Plan: hold still." { return [] }
+  var plan = List<Int>()
+  for change in line.trim_prefix("  Plan: ").trim_suffix(".").split_text(", ") {
+    (verb, some(kpa)) = change.cut_text(" to ") else panic("not a plan")
+    goal = ((kpa.to_float() else panic("not a pressure")) * 1000.0).round().to_int()
+      else panic("not a pressure")
+    expect verb == if goal > (plan.last() else start) { "press" } else { "ease" }
+    plan.push(goal)
+  }
+
+  plan
+}
+
+// The proofs begin with a Show and end with values. This goes from the text to the text.
+test "the printed plans, the summary and the exit code are the model's" (
+  levels: List<(Level, Level)>,
+  first: (Level, Level),
+  limit: Level,
+  arrangements: List<u8>,
+) with scenarios {
+  var cast_levels: List<(Level, Level)> = [first]
+  cast_levels.extend(levels)
+  divers = crowded_cast(cast_levels, 1)
+  cues = arrangements.first_items(6).map(bits => u64(Int(bits) % (1 << divers.size)))
+  var source = "limit 0.{limit.zero_pad(3)}\n"
+  for i, diver in divers {
+    source.add(
+      "diver D{i} sinks 0.{diver.sinks_at.zero_pad(3)} rises 0.{diver.rises_at.zero_pad(3)}\n"
+    )
+  }
+
+  for i, wanted in cues {
+    marks = List.filled_by(divers.size, lane => if (wanted >> lane) % 2 == 1 { "v" } else { "^" })
+    source.add("cue {marks.join("")} Take {i}\n")
+  }
+
+  with_tool(() => {
+    run = run_command("-q", input: source)
+    paragraphs = run.stdout.split_text("\n\n").list()
+    parts = paragraphs[2..]  // These follow the limit and the list of divers.
+    expect parts.size == cues.size + 1
+    var sunk: u64 = 0, pressure = 0, unplanned = List<Text>()
+    for i, wanted in cues {
+      lines = parts[i].lines()
+      expect lines[0].starts_with("Cue {i + 1}: Take {i}  ")
+      if distances(divers, limit, sunk).get(wanted) is some(fewest) {
+        plan = read_plan(lines[1], pressure)
+        expect plan.size == fewest and plan.all(goal => 0 <= goal <= limit)
+        expect sunk_after(divers, sunk, plan) == wanted and lines[2].starts_with("  Reached at ")
+        (sunk, pressure) = (wanted, plan.last() else pressure)
+      } else {
+        expect lines.size == 2 and lines[1].starts_with("  No plan: ")
+        unplanned.push("No plan for cue {i + 1}: Take {i}\n")
+      }
+    }
+
+    tally = "Reached {cues.size - unplanned.size} of {cues.size.with_noun("cue", "cues")}.\n"
+    expect parts[cues.size] == tally + unplanned.join("")
+    expect run.stderr == "" and run.exit_code == if unplanned.is_empty() { 0 } else { 1 }
   })
 }
 

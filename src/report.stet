@@ -4,7 +4,7 @@ import ./dance { Event, Outcome }
 import ./lane
 import ./obstacle { Obstacle }
 import ./pressure { Pressure, in_kpa }
-import ./show { Show, marks }
+import ./show { Cue, Show, marks }
 import ./tank { Tank }
 
 pub fn cast_list(show: Show) -> Text {
@@ -31,11 +31,14 @@ pub fn commentary(show: Show, event: Event, tank: Tank) -> Text {
 // Counts the cues that were reached, and names all the others.
 pub fn summary(show: Show, outcomes: [Outcome]) -> Text {
   require outcomes.size == show.cues.size
+  claim result.bytes == tally(outcomes) + roll_call(show.cues, outcomes, outcomes.size)
 
   reached = outcomes.count(outcome => outcome is :reached)
   noun = if outcomes.size == 1 { "cue" } else { "cues" }
   var text = "\nReached {reached} of {outcomes.size} {noun}.\n"
   for cue, outcome in outcomes {
+    invariant text.bytes == tally(outcomes) + roll_call(show.cues, outcomes, cue)
+
     match outcome {
       :reached => {}
       :missed => text.add("Missed cue {title(show, cue)}\n")
@@ -44,6 +47,23 @@ pub fn summary(show: Show, outcomes: [Outcome]) -> Text {
   }
 
   text
+}
+
+spec fn tally(outcomes: [Outcome]) -> [u8] {
+  plural = if outcomes.size == 1 { "" } else { "s" }
+  "\nReached {outcomes.count(outcome => outcome is :reached)} of {outcomes.size} cue{plural}.\n".bytes
+}
+
+// A line for each of the first `count` cues that wasn't reached, with its number and its name.
+spec fn roll_call(cues: [Cue], outcomes: [Outcome], count: Int) -> [u8] {
+  require 0 <= count <= cues.size, cues.size == outcomes.size
+
+  if count == 0 { return [] }
+  roll_call(cues, outcomes, count - 1) + match outcomes[count - 1] {
+    :reached => "".bytes
+    :missed => "Missed cue {count}: {cues[count - 1].name}\n".bytes
+    :no_plan(_) => "No plan for cue {count}: {cues[count - 1].name}\n".bytes
+  }
 }
 
 pub fn in_seconds(ticks: Int) -> Text {

@@ -30,5 +30,11 @@ expect_text out 'No plan for cue 4: All down'
 expect_exit 2 "$PROGRAM" missing
 expect_text err 'no such file or folder'
 
+# Lost output outranks a cue with no plan, whose name was lost with it.
+if [ -c /dev/full ]; then
+  expect_exit 3 sh -c '"$0" "$1" > /dev/full' "$PROGRAM" "$shows/tangle.show"
+  expect_text err 'the output is incomplete'
+fi
+
 expect_exit 0 "$PROGRAM" --help
 expect_text out usage
