@@ -45,6 +45,14 @@ pub fn perform<E>(show: Show, watch: fn(Event, Tank) fails E) -> List<Outcome> {
   outcomes
 }
 
+// Every show comes to an end. That can't be claimed of `perform` itself, since its watcher may wait
+// on a terminal. But a watcher can't change the tank, so the same ticks are played here.
+pub fn rehearse(show: Show) -> List<Outcome> {
+  claim terminates
+
+  perform(show, (_, _) => {})
+}
+
 // A cue is reached if any pressures within the limit could reach it. Otherwise it has no plan.
 pub spec fn is_due(show: Show, cue: Int, outcome: Outcome) -> Bool {
   Cue { sunk: wanted, .. } = show.cues.get(cue) else return false

@@ -9,6 +9,26 @@ test "a wrong plan is found out by the tank" {
   expect play(edit another, [5000, 3000], 0b10, (_, _) => {}) == :reached
 }
 
+test "a diver goes down and comes back, wherever in the range its thresholds are" (
+  one: Pressure,
+  other: Pressure,
+  headroom: Level,
+) {
+  (sinks_at, rises_at) = if one == other {
+    (max(one, 1), max(one, 1) - 1)
+  } else {
+    (max(one, other), min(one, other))
+  }
+
+  outcomes = rehearse(Show {
+    limit: min(sinks_at + headroom, pressure.highest),
+    divers: cast_of([(sinks_at, rises_at)]),
+    cues: [Cue { name: "Down", sunk: 1 }, Cue { name: "Up", sunk: 0 }],
+  })
+
+  expect outcomes == [:reached, :reached]
+}
+
 test "every cue that can be reached is, and the tank holds still for the others" (
   levels: List<(Level, Level)>,
   limit: Level,

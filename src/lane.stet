@@ -39,6 +39,8 @@ pub fn Lane.new(diver: Diver) -> Lane { Lane { diver } }
 // A diver would hang still at exactly its neutral pressure. So that's put a quarter of a pascal
 // inside each threshold, where no whole pressure can land on it.
 pub fn floor_depth(diver: Diver) -> Depth {
+  claim result > 0  // So no diver is both afloat and sunk.
+
   (diver.sinks_at - diver.rises_at) * pascal - pascal / 2
 }
 
@@ -65,10 +67,41 @@ pub fn Lane.is_resting(self, piston: Pressure) -> Bool {
   @is_in_place(@is_heavy(piston))
 }
 
+// The diver is at rest, or is moving the way that the piston is, which is past its threshold. So it
+// can't be hanging or swinging in mid-water.
+pub spec fn Lane.keeps_up(self, piston: Pressure, is_pressing: Bool) -> Bool {
+  @is_resting(piston)
+    or if is_pressing {
+      piston >= @diver.sinks_at and @speed >= 0
+    } else {
+      piston <= @diver.rises_at and @speed <= 0
+    }
+}
+
+// How far the diver has yet to go under this pressure.
+pub spec fn Lane.way_left(self, piston: Pressure) -> Int {
+  if piston >= @diver.sinks_at {
+    floor_depth(@diver) - @depth
+  } else if piston <= @diver.rises_at {
+    @depth
+  } else {
+    0
+  }
+}
+
 // Moves the diver for one tick.
 pub fn Lane.swim(edit self, piston: Pressure) {
   claim @diver == old @diver and @glow == old @glow
   claim if (old self).is_resting(piston) { @depth == old @depth }
+  claim never panics
+
+  // Rounding never stalls a diver that's on its way.
+  claim every is_pressing: Bool {
+    if (old self).keeps_up(piston, is_pressing) {
+      @keeps_up(piston, is_pressing)
+        and ((old self).is_resting(piston) or @way_left(piston) < (old self).way_left(piston))
+    }
+  }
 
   if @is_resting(piston) { return }
 
@@ -93,6 +126,14 @@ fn Lane.glow_goal(self, is_wanted_down: Bool) -> Glow {
 
 pub fn Lane.is_lamp_steady(self, is_wanted_down: Bool) -> Bool {
   @glow == @glow_goal(is_wanted_down)
+}
+
+// How far the diver and its lamp are from being still. The lamp may start over whenever the diver
+// moves, so the least move counts for more than a whole fade.
+pub spec fn Lane.unrest(self, piston: Pressure, is_wanted_down: Bool) -> Int {
+  claim result >= 0
+
+  @way_left(piston) * (full_glow + 1) + (@glow_goal(is_wanted_down) - @glow).abs()
 }
 
 // Brightens or dims the lamp for one tick.

@@ -48,6 +48,13 @@ pub fn Tank.press_to<E>(edit self, goal: Pressure, wanted: Mask, watch: fn(Tank)
     }
   }
 
+  // A lamp is lit if its diver is in the wanted place, and dark if it isn't.
+  claim if succeeds {
+    every i, each_lane in @lanes {
+      each_lane.glow == if each_lane.is_sunk() == has_bit(wanted, i) { lane.full_glow } else { 0 }
+    }
+  }
+
   while not @is_still(goal, wanted) {
     // The piston never overshoots, so no threshold is crossed that the goal doesn't cross.
     invariant min(old @pressure, goal) <= @pressure <= max(old @pressure, goal)
@@ -59,7 +66,17 @@ pub fn Tank.press_to<E>(edit self, goal: Pressure, wanted: Mask, watch: fn(Tank)
       }
     }
 
+    // Everything comes to rest: first the piston, and then each diver and its lamp.
+    invariant every each_lane in @lanes { each_lane.keeps_up(@pressure, goal >= old @pressure) }
+    decreases ((goal - @pressure).abs(), unrest(@lanes, goal, wanted, @lanes.size))
+
+    spec before = self
     @step(goal, wanted)
+    prove every each_lane in @lanes { each_lane.keeps_up(@pressure, goal >= old @pressure) }
+    proof if before.pressure == goal {
+      calms_down(before.lanes, @lanes, goal, goal >= old @pressure, wanted, @lanes.size)
+    }
+
     watch(self)
   }
 }
@@ -77,6 +94,7 @@ fn Tank.step(edit self, goal: Pressure, wanted: Mask) {
   proved require goal <= @limit
   claim @limit == old @limit and @lanes.size == old @lanes.size
   claim min(old @pressure, goal) <= @pressure <= max(old @pressure, goal)
+  claim @pressure != old @pressure or @pressure == goal
 
   // Every diver feels the same piston, and nothing else moves it.
   claim every i, before in old @lanes {
@@ -93,8 +111,56 @@ fn Tank.step(edit self, goal: Pressure, wanted: Mask) {
 
 // A lane's tick all by itself, for the claim above to compare with.
 fn after_tick(take before: Lane, piston: Pressure, is_wanted_down: Bool) -> Lane {
+  claim never panics
+  claim every is_pressing: Bool {
+    if before.keeps_up(piston, is_pressing) {
+      result.keeps_up(piston, is_pressing)
+        and if before.is_resting(piston) and before.is_lamp_steady(is_wanted_down) {
+          result.unrest(piston, is_wanted_down) == before.unrest(piston, is_wanted_down)
+        } else {
+          result.unrest(piston, is_wanted_down) < before.unrest(piston, is_wanted_down)
+        }
+    }
+  }
+
   var lane = before
   lane.swim(piston)
   lane.fade(is_wanted_down)
   lane
+}
+
+// The total for the first `count` lanes.
+spec fn unrest(lanes: [Lane], piston: Pressure, wanted: Mask, count: Int) -> Int {
+  require 0 <= count <= lanes.size
+  claim result >= 0
+
+  if count == 0 { return 0 }
+  unrest(lanes, piston, wanted, count - 1)
+    + lanes[count - 1].unrest(piston, has_bit(wanted, count - 1))
+}
+
+// Once the piston has stopped, each tick lowers the unrest, unless everything is still.
+proof fn calms_down(
+  before: [Lane],
+  after: [Lane],
+  piston: Pressure,
+  is_pressing: Bool,
+  wanted: Mask,
+  count: Int,
+) {
+  require 0 <= count <= before.size, after.size == before.size
+  require every i, start in before {
+    start.keeps_up(piston, is_pressing)
+      and after[i] == after_tick(start, piston, has_bit(wanted, i))
+  }
+
+  claim unrest(after, piston, wanted, count) <= unrest(before, piston, wanted, count)
+  claim unrest(after, piston, wanted, count) < unrest(before, piston, wanted, count)
+    or every i in 0..count {
+      before[i].is_resting(piston) and before[i].is_lamp_steady(has_bit(wanted, i))
+    }
+
+  if count > 0 {
+    calms_down(before, after, piston, is_pressing, wanted, count - 1)
+  }
 }
