@@ -8,7 +8,7 @@ part proofs/planner
 
 import ./mask { Mask }
 import ./pressure { Pressure }
-import ./settings { Setting }
+import ./settings { Setting, is_good_stop }
 import ./show { Cast, Diver }
 import ./thresholds {
   act_alike, are_within, can_reach, can_rest, is_shortest, is_sunk_after, reaches,
@@ -21,6 +21,7 @@ pub type Planner {
   settings: List<Setting>,
 }
   claim settings.are_complete(@settings, @divers, @limit)
+  claim every setting in @settings { is_good_stop(@divers, @limit, setting.pressure) }
 
 pub fn Planner.new(divers: Cast, limit: Pressure) -> Planner {
   claim result.divers == divers and result.limit == limit
@@ -36,11 +37,15 @@ pub fn Planner.plan(self, pressure: Pressure, sunk: Mask, wanted: Mask) -> List<
   claim terminates
   claim if result is some(goals) { is_shortest(@divers, @limit, sunk, goals, wanted) }
   claim if result is none { not can_reach(@divers, @limit, sunk, wanted) }
+  claim if result is some(goals) {
+    every goal in goals { is_good_stop(@divers, @limit, goal) }
+  }
 
   milestones = try @search(proof_only(pressure), sunk, wanted)
   var plan = List<Pressure>(), pressure_now = pressure, sunk_now = sunk
   for done, milestone in milestones {
     invariant plan.size == done and are_within(plan, @limit)
+    invariant every goal in plan { is_good_stop(@divers, @limit, goal) }
     invariant reaches(@divers, sunk, plan, sunk_now)
     invariant if done == 0 {
       sunk_now == sunk
@@ -71,6 +76,11 @@ fn Planner.gentlest(
   proved require any setting in @settings { setting.meets(sunk, milestone, wanted) }
   claim never panics
   claim @settings.has(result) and result.meets(sunk, milestone, wanted)
+  claim every setting in @settings {
+    if setting.meets(sunk, milestone, wanted) {
+      (result.pressure - pressure).abs() <= (setting.pressure - pressure).abs()
+    }
+  }
 
   candidates = @settings.filter(setting => setting.meets(sunk, milestone, wanted))
   prove candidates.size > 0

@@ -1,4 +1,6 @@
 // The places where the piston may stop: one for each effect that a pressure can have on the divers.
+part proofs/settings
+
 import ./mask { Mask }
 import ./pressure { Pressure }
 import ./show { Cast, Diver }
@@ -51,19 +53,58 @@ pub spec fn are_complete(settings: [Setting], divers: [Diver], limit: Int) -> Bo
     }
 }
 
+// The rule in NOTES.md for where the piston stops. It's on a threshold only if nothing else has
+// that effect. Otherwise it's halfway between two, or 0.5 kPa past the highest diver's if that's
+// less.
+pub spec fn is_good_stop(divers: [Diver], limit: Int, stop: Int) -> Bool {
+  if is_edge(divers, limit, stop) {
+    every other in 0..=limit {
+      if act_alike(divers, stop, other) { is_edge(divers, limit, other) }
+    }
+  } else {
+    any below in 0..stop {
+      any above in stop + 1..=limit {
+        are_neighbors(divers, limit, below, above)
+          and stop == min((below + above) / 2, highest_threshold(divers) + 500)
+      }
+    }
+  }
+}
+
+spec fn is_edge(divers: [Diver], limit: Int, pressure: Int) -> Bool {
+  pressure == 0 or pressure == limit or is_threshold(divers, pressure)
+}
+
+spec fn are_neighbors(divers: [Diver], limit: Int, below: Int, above: Int) -> Bool {
+  is_edge(divers, limit, below)
+    and is_edge(divers, limit, above)
+    and every between in below + 1..above { not is_edge(divers, limit, between) }
+}
+
+spec fn highest_threshold(divers: [Diver]) -> Int {
+  claim result >= 0 and every diver in divers { diver.sinks_at <= result }
+  claim result == 0 or any diver in divers { diver.sinks_at == result }
+
+  last = divers.last() else return 0
+  max(highest_threshold(divers[..divers.size - 1]), last.sinks_at)
+}
+
 pub fn list(divers: Cast, limit: Pressure) -> List<Setting> {
   claim are_complete(result, divers, limit)
+  claim every setting in result { is_good_stop(divers, limit, setting.pressure) }
 
   stops = candidates(divers, limit)
   var settings = List<Setting>()
   for done, pressure in stops {
     invariant every setting in settings { setting.pressure <= limit and setting.is_true_of(divers) }
+    invariant every setting in settings { is_good_stop(divers, limit, setting.pressure) }
     invariant every i in 0..done {
       any setting in settings { act_alike(divers, stops[i], setting.pressure) }
     }
 
     setting = Setting(divers, pressure)
     if not settings.any(other => other.sinks == setting.sinks and other.raises == setting.raises) {
+      proof is_first_of_its_kind(settings, setting, divers)
       settings.push(setting)
     }
   }
@@ -80,20 +121,11 @@ fn candidates(divers: Cast, limit: Pressure) -> List<Pressure> {
     any stop in result { act_alike(divers, pressure, stop) }
   }
 
+  claim every i in 0..result.size { is_good_or_late(divers, limit, result, i) }
+
   edges = edges_of(divers, limit)
   halfway: List<Pressure> = List.filled_by(edges.size - 1, i => (edges[i] + edges[i + 1]) / 2)
-  spec stops = halfway + edges
-  prove every pressure in 0..=limit {
-    any stop in stops { act_alike(divers, pressure, stop) }
-  } by {
-    i = gap_of(edges, pressure)
-    if i == edges.size - 1 or pressure == edges[i] {
-      prove act_alike(divers, pressure, stops[halfway.size + i])
-    } else {
-      prove act_alike(divers, pressure, stops[i])
-    }
-  }
-
+  proof stops_will_do(divers, limit, edges, halfway + edges)
   halfway + edges
 }
 
@@ -103,6 +135,8 @@ fn edges_of(divers: Cast, limit: Pressure) -> List<Pressure> {
 
   levels = divers.flat_map(diver => [diver.rises_at, diver.sinks_at])
   prove every diver in divers { levels.has(diver.rises_at) and levels.has(diver.sinks_at) }
+  prove every level in levels { is_threshold(divers, level) }
+  prove (levels.max() else 0) == highest_threshold(divers)
   top = min(limit, (levels.max() else 0) + 2 * top_margin)
   var edges: List<Pressure> = levels.filter(level => level < top) + [0, top]
   prove every level in levels { level > top or edges.has(level) }
@@ -111,32 +145,6 @@ fn edges_of(divers: Cast, limit: Pressure) -> List<Pressure> {
   edges.dedup()
   prove every level in levels { level > top or edges.has(level) }
   prove edges.has(0) and edges.has(top) and every edge in edges { edge <= top }
+  prove every edge in edges { edge == 0 or edge == top or levels.has(edge) }
   edges
-}
-
-spec fn are_edges(edges: [Int], divers: [Diver], limit: Int) -> Bool {
-  top = edges.last() else return false
-  edges[0] == 0
-    and top <= limit
-    and (every j in 0..edges.size {
-      every i in 0..j { edges[i] < edges[j] }
-    })
-    and every diver in divers {
-      (top == limit or diver.sinks_at < top)
-        and (diver.sinks_at > top or edges.has(diver.sinks_at))
-        and (diver.rises_at > top or edges.has(diver.rises_at))
-    }
-}
-
-// The position of the last edge that's no higher than the pressure.
-spec fn gap_of(edges: [Int], pressure: Int) -> Int {
-  require edges.size > 0 and edges[0] <= pressure
-  claim 0 <= result < edges.size and edges[result] <= pressure
-  claim result == edges.size - 1 or pressure < edges[result + 1]
-
-  if edges[edges.size - 1] <= pressure {
-    edges.size - 1
-  } else {
-    gap_of(edges[..edges.size - 1], pressure)
-  }
 }
