@@ -36,11 +36,15 @@ pub fn sunk_after(divers: Cast, sunk: Mask, pressures: [Int]) -> Mask {
 
 // Searches forward with every whole pressure, and returns how many changes each arrangement takes.
 pub fn distances(divers: Cast, limit: Int, start: Mask) -> Map<Mask, Int> {
+  distances_by(divers, List.filled_by(limit + 1, pressure => pressure), start)
+}
+
+pub fn distances_by(divers: Cast, pressures: [Int], start: Mask) -> Map<Mask, Int> {
   var found = Map.of_pairs([(start, 0)]), frontier: List<Mask> = [start], changes = 0
   while not frontier.is_empty() {
     changes += 1
     for sunk in replace(edit frontier, []) {
-      for pressure in 0..=limit {
+      for pressure in pressures {
         next = sunk_after(divers, sunk, [pressure])
         if not found.has(next) {
           found[next] = changes
@@ -51,4 +55,30 @@ pub fn distances(divers: Cast, limit: Int, start: Mask) -> Map<Mask, Int> {
   }
 
   found
+}
+
+// Where NOTES.md says that the piston stops, for each run of whole pressures that has one effect.
+pub fn stops(divers: Cast, limit: Int) -> List<Int> {
+  highest = divers.map(diver => diver.sinks_at).max() else 0
+  pressures = List.filled_by(limit + 1, pressure => pressure)
+  var found = List<Int>()
+  for run in pressures.chunks_by(pressure => effect_of(divers, pressure)) {
+    clear = run.filter(
+      pressure => 0 < pressure < limit
+        and divers.all(diver => pressure != diver.sinks_at and pressure != diver.rises_at)
+    )
+    found.push(
+      if clear.is_empty() {
+        run[0]
+      } else {
+        min((clear[0] + clear[clear.size - 1]) / 2, highest + 500)
+      }
+    )
+  }
+
+  found
+}
+
+fn effect_of(divers: Cast, pressure: Int) -> (Mask, Mask) {
+  (sunk_after(divers, 0, [pressure]), sunk_after(divers, Mask.max_value(), [pressure]))
 }

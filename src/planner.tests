@@ -1,4 +1,7 @@
-import ./model { Level, cast_of, crowded_cast, distances, nested_cast, sunk_after }
+import random
+import ./model {
+  Level, cast_of, crowded_cast, distances, distances_by, nested_cast, stops, sunk_after,
+}
 
 // Plans every arrangement from wherever `history` leaves the divers, and compares with the model.
 fn expect_shortest_plans(divers: Cast, limit: Pressure, history: [Int]) {
@@ -62,6 +65,72 @@ test "so they are for every three divers with thresholds up to 4, from every sta
       }
     }
   }
+}
+
+// Takes each step to the nearest stop that leaves a plan as short as any. This doesn't know which
+// shortest plan the search finds, so it also checks that no other one has a nearer stop.
+fn gentlest_plan(divers: Cast, limit: Int, pressure: Int, sunk: Mask, wanted: Mask) -> List<Int> {
+  choices = stops(divers, limit)
+  var plan = List<Int>()
+  while sunk_after(divers, sunk, plan) != wanted {
+    now = plan.last() else pressure
+    best = choices.min_by(stop => {
+      changes = distances_by(divers, choices, sunk_after(divers, sunk, plan + [stop])).get(wanted)
+      (changes else panic("no plan"), (stop - now).abs())
+    })
+
+    plan.push(best else panic("no stops"))
+  }
+
+  plan
+}
+
+// Plans a cue for wherever each history leaves the divers, one after another.
+fn expect_gentlest_plans(divers: Cast, limit: Pressure, histories: [List<Int>]) {
+  planner = Planner(divers, limit)
+  var pressure = 0, sunk: Mask = 0
+  for history in histories {
+    wanted = sunk_after(divers, 0, history)
+    expected = gentlest_plan(divers, limit, pressure, sunk, wanted)
+    plan = planner.plan(pressure, sunk, wanted) else panic("no plan")
+    expect plan == expected
+    (pressure, sunk) = (plan.last() else pressure, wanted)
+  }
+}
+
+// A spacing of 1 or 2 leaves little or no room between thresholds, and 170 leaves over 1 kPa on
+// top.
+test "each change goes to the nearest stop that any shortest plan could" (
+  levels: List<(Level, Level)>,
+  limit: Level,
+  histories: List<List<Level>>,
+) {
+  spacing = each(1, 2, 3, 170)
+  within =
+    histories.first_items(4).map(history => history.map(level => min(level, limit + 1) * spacing))
+  expect_gentlest_plans(crowded_cast(levels, spacing), (limit + 1) * spacing, within)
+}
+
+test "so it does for tangled casts whose cues take several changes" (seed: u64) {
+  var rng = random.new(seed)
+  divers = cast_of(
+    List
+      .filled_by(6, _ => (10 * (7 + rng.below(6)), 10 * rng.below(9)))
+      .filter(((sinks_at, rises_at)) => sinks_at > rises_at)
+  )
+
+  // A swing that dies away leaves its mark on the divers at every turn.
+  histories = List.filled_by(4, _ => List.filled_by(6, turn => {
+    reach = 10 * (6 - turn) + rng.below(10)
+    if turn % 2 == 0 { 60 + reach } else { 70 - reach }
+  }))
+
+  expect_gentlest_plans(divers, 130, histories)
+}
+
+test "the piston stops at most 0.5 kPa past the highest threshold" {
+  (limit, stop) = each((4001, 4000), (4002, 4001), (4999, 4499), (5000, 4500), (5002, 4500))
+  expect Planner(cast_of([(4000, 3000)]), limit).plan(0, 0, 1) == [stop]
 }
 
 test "64 nested divers reach any arrangement" (from: Mask, wanted: Mask) {
