@@ -84,6 +84,7 @@ fn attempt<E>(
   }
 
   claim if succeeds and result is :no_plan(_) { identical(tank, old tank) }
+  claim before play(_, plan) { not play called and begin_cue(plan: plan) returned _ }
 
   wanted = show.cues[cue].sunk
   proof obstacle.only_obstacles_matter(show.divers, show.limit, 0, wanted)
@@ -140,6 +141,17 @@ fn play<E>(
 
   claim if succeeds { has_visited(tank, old tank, plan) }
 
+  // The piston makes the plan's changes, in order, and no others.
+  claim before make_change(_, goal) {
+    if plan.is_empty() {
+      goal == (old tank).pressure
+    } else {
+      goal == plan.get(make_change.calls.size)
+    }
+  }
+
+  claim if succeeds { make_change.calls.size == max(plan.size, 1) }
+
   // The lamps still have to show a cue that the divers are already in.
   if plan.is_empty() { make_change(edit tank, tank.pressure, wanted, watch) }
   for done, goal in plan {
@@ -159,7 +171,9 @@ fn play<E>(
 fn make_change<E>(edit tank: Tank, goal: Pressure, wanted: Mask, watch: fn(Event, Tank) fails E) {
   proved require tank.is_at_rest() and goal <= tank.limit
   claim is_same_tank(tank, old tank)
-  claim if succeeds { tank.is_at_rest() and has_visited(tank, old tank, [goal]) }
+  claim if succeeds {
+    tank.pressure == goal and tank.is_at_rest() and has_visited(tank, old tank, [goal])
+  }
 
   tank.press_to(goal, wanted, now => watch(:tick, now))
   watch(:settles, tank)

@@ -12,6 +12,11 @@ import ./report
 import ./show { Show }
 import ./tank { Tank }
 import ./thresholds { can_reach }
+import ./lane
+
+// Nothing moves a diver but a tick of the tank, and nothing moves the piston but a cue's plan.
+claim never uses lane.Lane.swim except [tank.Tank.step]
+claim never uses tank.Tank.press_to except [dance.play]
 
 // Choreographs a tank of bottle divers with one piston, and prints the dance.
 data Options {
