@@ -1,6 +1,6 @@
 // These tests run the real main on a simulated machine.
 import server/scenarios { CommandResult, run_command, start_command }
-import ./model { Level, crowded_cast, distances, sunk_after }
+import ./model { Level, crowded_cast, distances, gentlest_plan, sunk_after }
 
 const duet = """
   limit 10
@@ -143,6 +143,7 @@ test "the printed plans, the summary and the exit code are the model's" (
       if distances(divers, limit, sunk).get(wanted) is some(fewest) {
         plan = read_plan(lines[1], pressure)
         expect plan.size == fewest and plan.all(goal => 0 <= goal <= limit)
+        expect plan == gentlest_plan(divers, limit, pressure, sunk, wanted)
         expect sunk_after(divers, sunk, plan) == wanted and lines[2].starts_with("  Reached at ")
         (sunk, pressure) = (wanted, plan.last() else pressure)
       } else {

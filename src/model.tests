@@ -39,7 +39,7 @@ pub fn distances(divers: Cast, limit: Int, start: Mask) -> Map<Mask, Int> {
   distances_by(divers, List.filled_by(limit + 1, pressure => pressure), start)
 }
 
-pub fn distances_by(divers: Cast, pressures: [Int], start: Mask) -> Map<Mask, Int> {
+fn distances_by(divers: Cast, pressures: [Int], start: Mask) -> Map<Mask, Int> {
   var found = Map.of_pairs([(start, 0)]), frontier: List<Mask> = [start], changes = 0
   while not frontier.is_empty() {
     changes += 1
@@ -58,7 +58,7 @@ pub fn distances_by(divers: Cast, pressures: [Int], start: Mask) -> Map<Mask, In
 }
 
 // Where NOTES.md says that the piston stops, for each run of whole pressures that has one effect.
-pub fn stops(divers: Cast, limit: Int) -> List<Int> {
+fn stops(divers: Cast, limit: Int) -> List<Int> {
   highest = divers.map(diver => diver.sinks_at).max() else 0
   pressures = List.filled_by(limit + 1, pressure => pressure)
   var found = List<Int>()
@@ -81,4 +81,28 @@ pub fn stops(divers: Cast, limit: Int) -> List<Int> {
 
 fn effect_of(divers: Cast, pressure: Int) -> (Mask, Mask) {
   (sunk_after(divers, 0, [pressure]), sunk_after(divers, Mask.max_value(), [pressure]))
+}
+
+// Takes each step to the nearest stop that leaves a plan as short as any. This doesn't know which
+// shortest plan the search finds, so it also checks that no other one has a nearer stop.
+pub fn gentlest_plan(
+  divers: Cast,
+  limit: Int,
+  pressure: Int,
+  sunk: Mask,
+  wanted: Mask,
+) -> List<Int> {
+  choices = stops(divers, limit)
+  var plan = List<Int>()
+  while sunk_after(divers, sunk, plan) != wanted {
+    now = plan.last() else pressure
+    best = choices.min_by(stop => {
+      changes = distances_by(divers, choices, sunk_after(divers, sunk, plan + [stop])).get(wanted)
+      (changes else panic("no plan"), (stop - now).abs())
+    })
+
+    plan.push(best else panic("no stops"))
+  }
+
+  plan
 }

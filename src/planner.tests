@@ -1,7 +1,5 @@
 import random
-import ./model {
-  Level, cast_of, crowded_cast, distances, distances_by, nested_cast, stops, sunk_after,
-}
+import ./model { Level, cast_of, crowded_cast, distances, gentlest_plan, nested_cast, sunk_after }
 
 // Plans every arrangement from wherever `history` leaves the divers, and compares with the model.
 fn expect_shortest_plans(divers: Cast, limit: Pressure, history: [Int]) {
@@ -65,24 +63,6 @@ test "so they are for every three divers with thresholds up to 4, from every sta
       }
     }
   }
-}
-
-// Takes each step to the nearest stop that leaves a plan as short as any. This doesn't know which
-// shortest plan the search finds, so it also checks that no other one has a nearer stop.
-fn gentlest_plan(divers: Cast, limit: Int, pressure: Int, sunk: Mask, wanted: Mask) -> List<Int> {
-  choices = stops(divers, limit)
-  var plan = List<Int>()
-  while sunk_after(divers, sunk, plan) != wanted {
-    now = plan.last() else pressure
-    best = choices.min_by(stop => {
-      changes = distances_by(divers, choices, sunk_after(divers, sunk, plan + [stop])).get(wanted)
-      (changes else panic("no plan"), (stop - now).abs())
-    })
-
-    plan.push(best else panic("no stops"))
-  }
-
-  plan
 }
 
 // Plans a cue for wherever each history leaves the divers, one after another.
