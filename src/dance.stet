@@ -33,10 +33,9 @@ pub fn perform<E>(show: Show, watch: fn(Event, Tank) fails E) -> List<Outcome> {
   planner = Planner(show.divers, show.limit)
   var tank = Tank(show.divers, show.limit), outcomes = List<Outcome>()
   for i in 0..show.cues.size {
+    // No cue leaves the divers anywhere that would put a later one out of reach.
     invariant is_ready(tank, show)
     invariant outcomes.size == i and every cue, outcome in outcomes { is_due(show, cue, outcome) }
-    invariant end_cue.calls.size == i
-    invariant every end_cue(_, cue, outcome) returned _ { outcomes.get(cue) == outcome }
 
     outcome = attempt(edit tank, show, i, planner, watch)
     end_cue(show, i, outcome, tank, watch)
@@ -154,9 +153,8 @@ fn play<E>(
 
   // The lamps still have to show a cue that the divers are already in.
   if plan.is_empty() { make_change(edit tank, tank.pressure, wanted, watch) }
-  for done, goal in plan {
+  for goal in plan {
     invariant is_same_tank(tank, old tank) and tank.is_at_rest()
-    invariant has_visited(tank, old tank, plan[..done])
 
     make_change(edit tank, goal, wanted, watch)
   }

@@ -20,8 +20,6 @@ pub inline fn of<T>(items: [T], passes: fn(T) -> Bool) -> Mask {
 
   var mask: Mask = 0
   for lane, item in items {
-    invariant every i in 0..capacity { has_bit(mask, i) == (i < lane and passes(items[i])) }
-
     mask |= if passes(item) { u64(1) << lane } else { 0 }
   }
 

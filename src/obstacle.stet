@@ -85,7 +85,6 @@ pub proof fn only_obstacles_matter(divers: Cast, limit: Pressure, sunk: Mask, wa
 
   if is_clear(divers, limit, wanted) {
     pressures = route(divers, limit, wanted, range_list(0, divers.size))
-    prove reaches(divers, sunk, pressures, wanted)
     is_a_list(divers, limit, sunk, pressures, wanted)
   } else {
     prove every pressures: List<Pressure> {

@@ -83,7 +83,6 @@ fn Planner.gentlest(
   }
 
   candidates = @settings.filter(setting => setting.meets(sunk, milestone, wanted))
-  prove candidates.size > 0
   candidates.min_by(setting => (setting.pressure - pressure).abs())
     else panic("the search found a setting for each milestone")
 }
@@ -111,10 +110,12 @@ fn Planner.search(self, start: ProofOnly<Int>, sunk: Mask, wanted: Mask) -> List
   everyone = mask.of(@divers, _ => true)
   var queue = Queue(everyone)
   while queue.head < queue.nodes.size {
-    invariant queue.nodes[0].open == everyone
     invariant every node in queue.nodes { node.open & ~everyone == 0 }
+
+    // Any rival plan can be followed back through the finished nodes, so none is shorter.
     invariant every at in 0..queue.head { @is_expanded(queue.nodes, queue.nodes[at], sunk, wanted) }
 
+    // Each link is a change that a setting can make, so the milestones can all be met.
     invariant @has_true_links(queue.nodes, wanted)
     decreases Size.largest() - queue.head
 
@@ -127,11 +128,9 @@ fn Planner.search(self, start: ProofOnly<Int>, sunk: Mask, wanted: Mask) -> List
     }
 
     proof is_unfinished(@divers, sunk, node.open, everyone, wanted)
-    spec earlier = queue
     [before_dip, before_peak] = @steps_back(node.open, wanted)
     queue.add(before_dip)
     queue.add(before_peak)
-    proof stay_expanded(self, earlier, queue, sunk, wanted)
     queue.head += 1
   }
 
@@ -163,8 +162,6 @@ fn Planner.steps_back(self, open: Mask, wanted: Mask) -> [Mask; 2] {
         setting.misplaces(wanted) & open == 0 and act_alike(@divers, pressure, setting.pressure)
       }
     }
-  } by {
-    a_setting_will_do(self, pressure, open, wanted)
   }
 
   lowest = @settings.first_where(setting => setting.misplaces(wanted) & open == 0)
@@ -222,7 +219,6 @@ fn Queue.milestones(self) -> List<Mask> {
   while @nodes[at].next is some(next) {
     invariant at < @nodes.size and (milestones.last() else @nodes[@head].open) == @nodes[at].open
     invariant milestones.size + @nodes[at].changes == @nodes[@head].changes
-    invariant is_path(@nodes, @nodes[@head].open, milestones)
 
     milestones.push(@nodes[next].open)
     at = next

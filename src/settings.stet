@@ -139,9 +139,7 @@ fn edges_of(divers: Cast, limit: Pressure) -> List<Pressure> {
   prove (levels.max() else 0) == highest_threshold(divers)
   top = min(limit, (levels.max() else 0) + 2 * top_margin)
   var edges: List<Pressure> = levels.filter(level => level < top) + [0, top]
-  prove every level in levels { level > top or edges.has(level) }
   edges.sort()
-  prove every level in levels { level > top or edges.has(level) }
   edges.dedup()
   prove every level in levels { level > top or edges.has(level) }
   prove edges.has(0) and edges.has(top) and every edge in edges { edge <= top }

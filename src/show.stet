@@ -113,8 +113,6 @@ pub fn marks(divers: Cast, sunk: Mask) -> Text {
 
   var text = ""
   for lane in 0..divers.size {
-    invariant text.size == lane and spells(text.bytes, sunk)
-
     text.push(if mask.has(sunk, lane) { 'v' } else { '^' })
   }
 

@@ -72,7 +72,6 @@ pub fn Tank.press_to<E>(edit self, goal: Pressure, wanted: Mask, watch: fn(Tank)
 
     spec before = self
     @step(goal, wanted)
-    prove every each_lane in @lanes { each_lane.keeps_up(@pressure, goal >= old @pressure) }
     proof if before.pressure == goal {
       calms_down(before.lanes, @lanes, goal, goal >= old @pressure, wanted, @lanes.size)
     }

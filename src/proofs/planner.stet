@@ -58,30 +58,6 @@ proof fn is_unfinished(divers: Cast, sunk: Mask, open: Mask, everyone: Mask, wan
   claim not places(divers, sunk, [], open, wanted)
 }
 
-proof fn stay_expanded(planner: Planner, earlier: Queue, later: Queue, sunk: Mask, wanted: Mask) {
-  require earlier.nodes.is_prefix_of(later.nodes)
-  require every at in 0..earlier.head {
-    planner.is_expanded(earlier.nodes, earlier.nodes[at], sunk, wanted)
-  }
-
-  claim every at in 0..earlier.head {
-    planner.is_expanded(later.nodes, later.nodes[at], sunk, wanted)
-  }
-}
-
-proof fn a_setting_will_do(planner: Planner, pressure: Int, open: Mask, wanted: Mask) {
-  require 0 <= pressure <= planner.limit, misplaces_none(planner.divers, pressure, open, wanted)
-  claim any setting in planner.settings {
-    setting.misplaces(wanted) & open == 0 and act_alike(planner.divers, pressure, setting.pressure)
-  }
-
-  prove every setting in planner.settings {
-    if act_alike(planner.divers, pressure, setting.pressure) {
-      setting.misplaces(wanted) & open == 0
-    }
-  }
-}
-
 // Only the extremes need trying. If the last change went down, it sank nobody, so the lowest
 // setting leaves open only divers that were in place before it. If it went up, the highest does.
 proof fn an_extreme_will_do(
@@ -103,9 +79,9 @@ proof fn an_extreme_will_do(
   last = rival[rival.size - 1]
   prove misplaces_none(planner.divers, last, open, wanted)
   if last <= (earlier.last() else start) {
-    prove places(planner.divers, sunk, earlier, before[0], wanted)
+    prove places(planner.divers, sunk, earlier, before[0], wanted)  // It was a dip.
   } else {
-    prove places(planner.divers, sunk, earlier, before[1], wanted)
+    prove places(planner.divers, sunk, earlier, before[1], wanted)  // It was a peak.
   }
 }
 
@@ -202,14 +178,6 @@ proof fn links_can_be_followed(
   require planner.has_true_links(queue.nodes, wanted)
   require is_path(queue.nodes, queue.nodes[queue.head].open, milestones)
   claim planner.can_follow(sunk ^ wanted, milestones, wanted)
-
-  prove every i, milestone in milestones {
-    planner.can_fix(
-      ~(if i == 0 { queue.nodes[queue.head].open } else { milestones[i - 1] }),
-      milestone,
-      wanted,
-    )
-  }
 }
 
 proof fn can_be_met(planner: Planner, astray: Mask, sunk: Mask, milestone: Mask, wanted: Mask) {

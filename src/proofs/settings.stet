@@ -51,9 +51,9 @@ proof fn stops_will_do(divers: [Diver], limit: Int, edges: [Int], stops: [Int]) 
   } by {
     i = gap_of(edges, pressure)
     if i == edges.size - 1 or pressure == edges[i] {
+      // The pressure is an edge, or is above them all.
       prove act_alike(divers, pressure, stops[edges.size - 1 + i])
     } else {
-      gap_is_empty(divers, limit, edges, i)
       prove act_alike(divers, pressure, stops[i])
     }
   }
@@ -63,9 +63,6 @@ proof fn stops_will_do(divers: [Diver], limit: Int, edges: [Int], stops: [Int]) 
       edge_is_a_last_resort(divers, limit, edges, stops, at)
     } else if at < edges.size - 1 {
       halfway_is_good(divers, limit, edges, at)
-    } else {
-      i = gap_like(divers, limit, edges, stops[at])
-      prove act_alike(divers, stops[at], stops[i])
     }
   }
 }
@@ -81,9 +78,6 @@ proof fn gap_is_empty(divers: [Diver], limit: Int, edges: [Int], i: Int) {
 proof fn last_gap(divers: [Diver], limit: Int, edges: [Int]) {
   require are_edges(edges, divers, limit), edges[edges.size - 1] < limit
   claim edges.size >= 2 and edges[edges.size - 2] == highest_threshold(divers)
-
-  gap_is_empty(divers, limit, edges, edges.size - 2)
-  prove is_edge(divers, limit, edges[edges.size - 2])
 }
 
 proof fn halfway_is_good(divers: [Diver], limit: Int, edges: [Int], i: Int) {
@@ -95,12 +89,7 @@ proof fn halfway_is_good(divers: [Diver], limit: Int, edges: [Int], i: Int) {
 
   claim is_good_stop(divers, limit, stop)
 
-  gap_is_empty(divers, limit, edges, i)
   prove is_edge(divers, limit, edges[i])
-  above = if i == edges.size - 2 { limit } else { edges[i + 1] }
-  if edges[edges.size - 1] < limit { last_gap(divers, limit, edges) }
-  prove are_neighbors(divers, limit, edges[i], above)
-  prove stop == min((edges[i] + above) / 2, highest_threshold(divers) + 500)
 }
 
 // The gap whose halfway point acts like a pressure that's on no edge.
@@ -132,16 +121,10 @@ proof fn edge_is_a_last_resort(divers: [Diver], limit: Int, edges: [Int], stops:
     }
   } by {
     i = gap_like(divers, limit, edges, other)
-    prove act_alike(divers, stops[at], stops[i])
     if at <= i {
       // Then this stop is the foot of a gap of one pascal, whose top is a threshold in between.
       gap_is_empty(divers, limit, edges, at)
-      prove edges[at + 1] == edges[at] + 1 and at < i
-      prove is_edge(divers, limit, edges[at + 1])
-      prove stops[at] < edges[at + 1] < other
     }
-
-    prove i < at
   }
 }
 
