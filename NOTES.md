@@ -20,9 +20,10 @@ The spec is a short brief. These are the guesses that matter most.
 6. A plan reaches its cue in the fewest pressure changes.
 
 ## Other rules that a user would notice
-- Where several pressures would do for a step of a plan, the piston takes the nearest.
 - The piston stops halfway between two thresholds, counting 0 and the limit as thresholds, and at
   most 0.5 kPa past the highest diver's. It stops right on one only if nothing else has that effect.
+  Halfway is rounded down to a whole pascal.
+- Where several of those stops would do for a step of a shortest plan, the piston takes the nearest.
 - The piston moves at 5 kPa a second, and waits for the divers and lamps to be still before it moves
   again. Times count from the start of the show.
 - A lane is as deep as the gap between its diver's thresholds, about 10 cm for each kPa. Pictures draw

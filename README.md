@@ -55,25 +55,55 @@ possible if the pairs nest like these two, one inside the next, and the limit le
 
 ## How it works
 - **The search** (src/planner.stet) is breadth first over bit masks. It runs backward from the cue, so
-  it never has to list all the arrangements.
+  it never has to list all the arrangements. src/settings.stet chooses the piston's stops.
 - **The simulation** (src/lane.stet, src/tank.stet) follows Boyle's law at 50 ticks a second, in
   integers. It shares no tables with the search, and it alone decides whether a cue was reached.
+- **The longer proofs** are in src/proofs/.
 
 A thousand random cues for 64 divers take about 3 seconds, or 7 with pictures, in under 20 MB.
 
 ## What's proved
+These hold for every show, of up to 64 divers and 1,000 kPa. "Could reach" always means by the
+divers' thresholds, with any sequence of whole pascals within the limit. src/thresholds.stet has
+those definitions.
+
+**The tank**
 - The pressure is never over the tank's limit, and no plan asks for more.
-- In each tick, every diver moves just as it would alone under the one piston's pressure.
-- Once a pressure change is over, the simulated divers are where their thresholds say. That the
-  divers always do come to rest is only tested.
+- In each tick, every diver moves just as it would alone under the one piston's pressure, and nothing
+  else moves it.
+- The divers and lamps come to rest after every pressure change, so every show ends. That leaves out
+  the drawing, and any wait for the terminal.
+- Once a change is over, the simulated divers are where their thresholds say, and the lamps that are
+  lit are those of the divers in their requested places.
+
+**The plans**
+- A plan reaches its cue, and nothing could reach it in fewer changes from where the divers are.
+- The piston makes the plan's changes, in order, and no others.
+- It stops halfway between two thresholds, counting 0 and the limit, or 0.5 kPa past the highest
+  diver's if that's less. It stops on one only if no pressure off them has the same effect.
+
+**The outcomes**
 - A cue's outcome is "reached" only if each diver is at rest in its requested place in the simulation.
-- A cue's outcome is "no plan" only if no sequence of pressures within the limit could reach it, by
-  the thresholds, and the reason given is true. That such a reason exists whenever the search comes
-  up empty is checked on every call, and the program would panic without one.
+- Every cue that could be reached is reached, whatever cues came before it. None is ever missed.
+- Every other cue's outcome is "no plan". There's always a reason to give, and it's true.
+- The summary counts the cues that were reached, and has a line with the number and name of each
+  other one. Printing that text is only tested.
+- Once a show has been read, and unless output is lost, the exit code is 0 if all of its cues could
+  be reached, and 1 if not.
+
+**Where the proofs stop.** They begin with a show that has been read. Of the reading, all that's
+proved is that a cue's marks are taken for the right lanes. They're also about runs that don't panic.
+Planning a cue is proved not to, unless its search meets billions of masks. That it meets only a few
+for each diver is only tested, by the largest shows. Elsewhere, as in drawing, a few indexes and sums
+are checked at run time.
 
 ## What's only tested
-- Plans work and are as short as can be. They're compared with a plain forward search for up to seven
-  divers, and replayed for 64.
-- A dive takes as long as a floating-point model says, and the lamps follow their divers.
-- Reading a show, drawing the tank, and putting outcomes into words, which includes naming
-  each cue with no plan.
+- Each change goes to the nearest stop that any shortest plan could use. That's compared with a plain
+  search for up to seven divers. It's only proved to be the nearest that keeps to the route that the
+  search found.
+- A dive takes as long as a floating-point model says, the piston keeps to its speed, and the lamps
+  fade at theirs.
+- Reading a show, drawing the tank, and putting each cue's plan and outcome into words. Generated
+  shows go through the whole tool, and what it prints is compared with a plain model.
+
+The plain model is in src/model.tests. Plans are also replayed for 64 divers, by test/largest.py.
