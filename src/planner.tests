@@ -31,6 +31,12 @@ test "a threshold at the limit can be used, and one past it can't" {
   expect Planner(divers, each(0, 3999)).plan(0, 0, 1) is none
 }
 
+test "the piston doesn't stop on a threshold just because two divers share it" {
+  planner = Planner(cast_of([(4000, 1000), (8000, 4000)]), 10_000)
+  expect planner.plan(0, 0b00, 0b01) == [6000]
+  expect planner.plan(8500, 0b11, 0b01) == [2500]
+}
+
 test "the piston goes no further than it needs to" {
   planner = Planner(cast_of([(4000, 3000), (5000, 2000), (6000, 1000)]), 10_000)
   expect planner.plan(1500, 0b100, 0b101) == [4500]
