@@ -4,7 +4,7 @@ import ./mask { Mask }
 import ./obstacle { Obstacle, is_clear }
 import ./planner { Planner }
 import ./pressure { Pressure }
-import ./settings { is_good_stop }
+import ./settings { is_good_stop, keeps_off_edges }
 import ./show { Cue, Show }
 import ./tank { Tank }
 import ./thresholds { can_reach, can_rest, is_shortest, is_sunk_after }
@@ -113,6 +113,7 @@ fn begin_cue<E>(
   proved require cue < show.cues.size and holds_the_cast(tank, show)
   proved require is_shortest(show.divers, show.limit, tank.sunk(), plan, show.cues[cue].sunk)
   proved require every goal in plan { is_good_stop(show.divers, show.limit, goal) }
+  proved require keeps_off_edges(show.divers, show.limit, tank.sunk(), plan)
 
   watch(:begins(cue, plan), tank)
 }

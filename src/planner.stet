@@ -8,7 +8,7 @@ part proofs/planner
 
 import ./mask { Mask }
 import ./pressure { Pressure }
-import ./settings { Setting, is_good_stop }
+import ./settings { Setting, is_good_stop, keeps_off_edges }
 import ./show { Cast, Diver }
 import ./thresholds {
   act_alike, are_within, can_reach, can_rest, is_shortest, is_sunk_after, reaches,
@@ -40,6 +40,8 @@ pub fn Planner.plan(self, pressure: Pressure, sunk: Mask, wanted: Mask) -> List<
   claim if result is some(goals) {
     every goal in goals { is_good_stop(@divers, @limit, goal) }
   }
+
+  claim if result is some(goals) { keeps_off_edges(@divers, @limit, sunk, goals) }
 
   milestones = try @search(proof_only(pressure), sunk, wanted)
   var plan = List<Pressure>(), pressure_now = pressure, sunk_now = sunk

@@ -3,8 +3,8 @@ part proofs/settings
 
 import ./mask { Mask }
 import ./pressure { Pressure }
-import ./show { Cast, Diver }
-import ./thresholds { act_alike, is_threshold }
+import ./show { Cast, Diver, ends_sunk }
+import ./thresholds { act_alike, is_sunk_after, is_threshold }
 
 // How far the piston goes past the last diver's threshold, if the limit leaves room.
 const top_margin = 500
@@ -66,6 +66,21 @@ pub spec fn is_good_stop(divers: [Diver], limit: Int, stop: Int) -> Bool {
       any above in stop + 1..=limit {
         are_neighbors(divers, limit, below, above)
           and stop == min((below + above) / 2, highest_threshold(divers) + 500)
+      }
+    }
+  }
+}
+
+// The plan stops on a threshold only where no pressure off them would leave the divers in the same
+// places, given where they are by then.
+pub spec fn keeps_off_edges(divers: [Diver], limit: Int, sunk: Mask, plan: [Int]) -> Bool {
+  stop = plan.last() else return true
+  earlier = plan[..plan.size - 1]
+  keeps_off_edges(divers, limit, sunk, earlier) and every other in 0..=limit {
+    if is_edge(divers, limit, stop) and not is_edge(divers, limit, other) {
+      any lane, diver in divers {
+        was_sunk = is_sunk_after(diver, has_bit(sunk, lane), earlier)
+        ends_sunk(diver, was_sunk, other) != ends_sunk(diver, was_sunk, stop)
       }
     }
   }
