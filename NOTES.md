@@ -21,8 +21,8 @@ The spec is a short brief. These are the guesses that matter most.
 
 ## Other rules that a user would notice
 - The piston stops halfway between two thresholds, counting 0 and the limit as thresholds, and at
-  most 0.5 kPa past the highest diver's. It stops right on one only if nothing else has that effect.
-  Halfway is rounded down to a whole pascal.
+  most 0.5 kPa past the highest diver's. It stops right on one only if no pressure off them would
+  leave the divers in the same places. Halfway is rounded down to a whole pascal.
 - Where several of those stops would do for a step of a shortest plan, the piston takes the nearest.
 - The piston moves at 5 kPa a second, and waits for the divers and lamps to be still before it moves
   again. Times count from the start of the show.

@@ -80,7 +80,8 @@ those definitions.
 - A plan reaches its cue, and nothing could reach it in fewer changes from where the divers are.
 - The piston makes the plan's changes, in order, and no others.
 - It stops halfway between two thresholds, counting 0 and the limit, or 0.5 kPa past the highest
-  diver's if that's less. It stops on one only if no pressure off them has the same effect.
+  diver's if that's less. It stops right on one only if no pressure off them would leave the divers
+  in the same places.
 
 **The outcomes**
 - A cue's outcome is "reached" only if each diver is at rest in its requested place in the simulation.

@@ -63,10 +63,7 @@ fn stops(divers: Cast, limit: Int) -> List<Int> {
   pressures = List.filled_by(limit + 1, pressure => pressure)
   var found = List<Int>()
   for run in pressures.chunks_by(pressure => effect_of(divers, pressure)) {
-    clear = run.filter(
-      pressure => 0 < pressure < limit
-        and divers.all(diver => pressure != diver.sinks_at and pressure != diver.rises_at)
-    )
+    clear = run.filter(pressure => is_clear(divers, limit, pressure))
     found.push(
       if clear.is_empty() {
         run[0]
@@ -79,12 +76,18 @@ fn stops(divers: Cast, limit: Int) -> List<Int> {
   found
 }
 
+fn is_clear(divers: Cast, limit: Int, pressure: Int) -> Bool {
+  0 < pressure < limit
+    and divers.all(diver => pressure != diver.sinks_at and pressure != diver.rises_at)
+}
+
 fn effect_of(divers: Cast, pressure: Int) -> (Mask, Mask) {
   (sunk_after(divers, 0, [pressure]), sunk_after(divers, Mask.max_value(), [pressure]))
 }
 
-// Takes each step to the nearest stop that leaves a plan as short as any. This doesn't know which
-// shortest plan the search finds, so it also checks that no other one has a nearer stop.
+// Takes each step to the nearest stop that leaves a plan as short as any, passing over a threshold
+// if a clear stop gives the same arrangement. This doesn't know which shortest plan the search
+// finds, so it also checks that no other one has a nearer stop.
 pub fn gentlest_plan(
   divers: Cast,
   limit: Int,
@@ -96,7 +99,14 @@ pub fn gentlest_plan(
   var plan = List<Int>()
   while sunk_after(divers, sunk, plan) != wanted {
     now = plan.last() else pressure
-    best = choices.min_by(stop => {
+    clear_outcomes = choices
+      .filter(stop => is_clear(divers, limit, stop))
+      .map(stop => sunk_after(divers, sunk, plan + [stop]))
+    allowed = choices.filter(
+      stop => is_clear(divers, limit, stop)
+        or not clear_outcomes.has(sunk_after(divers, sunk, plan + [stop]))
+    )
+    best = allowed.min_by(stop => {
       changes = distances_by(divers, choices, sunk_after(divers, sunk, plan + [stop])).get(wanted)
       (changes else panic("no plan"), (stop - now).abs())
     })

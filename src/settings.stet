@@ -9,16 +9,21 @@ import ./thresholds { act_alike, is_sunk_after, is_threshold }
 // How far the piston goes past the last diver's threshold, if the limit leaves room.
 const top_margin = 500
 
-// A place for the piston, with the divers that it forces down and those that it forces up.
-pub data Setting { pressure: Pressure, sinks: Mask, raises: Mask }
+// A place for the piston, with the divers that it forces down and those that it forces up. An
+// edge is 0, the limit or a diver's threshold.
+pub data Setting { pressure: Pressure, sinks: Mask, raises: Mask, is_on_edge: Bool }
 
-fn Setting.new(divers: Cast, pressure: Pressure) -> Setting {
+fn Setting.new(divers: Cast, limit: Pressure, pressure: Pressure) -> Setting {
   claim result.pressure == pressure and result.is_true_of(divers)
+  claim result.is_on_edge == is_edge(divers, limit, pressure)
 
   Setting {
     pressure,
     sinks: mask.of(divers, diver => pressure >= diver.sinks_at),
     raises: mask.of(divers, diver => pressure <= diver.rises_at),
+    is_on_edge: pressure == 0
+      or pressure == limit
+      or divers.any(diver => pressure == diver.sinks_at or pressure == diver.rises_at),
   }
 }
 
@@ -53,9 +58,9 @@ pub spec fn are_complete(settings: [Setting], divers: [Diver], limit: Int) -> Bo
     }
 }
 
-// The rule in NOTES.md for where the piston stops. It's on a threshold only if nothing else has
-// that effect. Otherwise it's halfway between two, or 0.5 kPa past the highest diver's if that's
-// less.
+// Where the piston may ever stop. It's on a threshold only if no pressure off them acts like it,
+// and `keeps_off_edges` narrows that for each plan. Otherwise it's halfway between two, or 0.5 kPa
+// past the highest diver's if that's less.
 pub spec fn is_good_stop(divers: [Diver], limit: Int, stop: Int) -> Bool {
   if is_edge(divers, limit, stop) {
     every other in 0..=limit {
@@ -86,7 +91,7 @@ pub spec fn keeps_off_edges(divers: [Diver], limit: Int, sunk: Mask, plan: [Int]
   }
 }
 
-spec fn is_edge(divers: [Diver], limit: Int, pressure: Int) -> Bool {
+pub spec fn is_edge(divers: [Diver], limit: Int, pressure: Int) -> Bool {
   pressure == 0 or pressure == limit or is_threshold(divers, pressure)
 }
 
@@ -107,17 +112,24 @@ spec fn highest_threshold(divers: [Diver]) -> Int {
 pub fn list(divers: Cast, limit: Pressure) -> List<Setting> {
   claim are_complete(result, divers, limit)
   claim every setting in result { is_good_stop(divers, limit, setting.pressure) }
+  claim every setting in result {
+    setting.is_on_edge == is_edge(divers, limit, setting.pressure)
+  }
 
   stops = candidates(divers, limit)
   var settings = List<Setting>()
   for done, pressure in stops {
     invariant every setting in settings { setting.pressure <= limit and setting.is_true_of(divers) }
     invariant every setting in settings { is_good_stop(divers, limit, setting.pressure) }
+    invariant every setting in settings {
+      setting.is_on_edge == is_edge(divers, limit, setting.pressure)
+    }
+
     invariant every i in 0..done {
       any setting in settings { act_alike(divers, stops[i], setting.pressure) }
     }
 
-    setting = Setting(divers, pressure)
+    setting = Setting(divers, limit, pressure)
     if not settings.any(other => other.sinks == setting.sinks and other.raises == setting.raises) {
       proof is_first_of_its_kind(settings, setting, divers)
       settings.push(setting)

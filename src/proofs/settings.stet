@@ -142,7 +142,7 @@ proof fn is_first_of_its_kind(settings: [Setting], new: Setting, divers: Cast) {
   }
 }
 
-proof fn same_bits(one: Mask, other: Mask) {
+pub proof fn same_bits(one: Mask, other: Mask) {
   require every lane in 0..64 { has_bit(one, lane) == has_bit(other, lane) }
   claim one == other
 }
