@@ -1,4 +1,4 @@
-import ./model { nested_cast }
+import ./model { cast_of, nested_cast }
 
 // Films all the divers sinking, or standing still if the goal is 0.
 fn film_of(diver_count: Int, goal: Int) -> Text {
@@ -32,4 +32,15 @@ test "frames stay on the page unless the tank itself is wider" {
   text = film_of(diver_count, 20_000)
   expect text.count("╰") == frame_count
   expect text.lines().all(line => line.char_count() <= max(80, 2 * diver_count + 9))
+}
+
+test "a caption that's longer than the last one still fits the page" {
+  var tank = Tank(cast_of([(880_000, 360_000)]), 960_000)
+  for goal in [880_500, 180_000, 880_500, 180_000, 880_500, 180_000, 880_500] {
+    tank.press_to(goal, 0, _ => {})
+  }
+
+  var film = Film(tank)
+  tank.press_to(180_000, 0, now => film.record(now))
+  expect film.develop(tank).lines().map(line => line.char_count()).filter(width => width > 80) == []
 }
