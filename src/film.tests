@@ -1,3 +1,4 @@
+import random
 import ./model { cast_of, nested_cast }
 
 // Films all the divers sinking, or standing still if the goal is 0.
@@ -43,4 +44,34 @@ test "a caption that's longer than the last one still fits the page" {
   var film = Film(tank)
   tank.press_to(180_000, 0, now => film.record(now))
   expect film.develop(tank).lines().map(line => line.char_count()).filter(width => width > 80) == []
+}
+
+test "every strip fits the page, with each caption under its own frame" (seed: u64) {
+  var rng = random.new(seed)
+  diver_count = 1 + rng.below(if rng.below(4) == 0 { 35 } else { 6 })
+  limit = 2 + rng.below(200_000)
+  divers = cast_of(List.filled_by(diver_count, _ => {
+    sinks_at = 1 + rng.below(limit)
+    (sinks_at, rng.below(sinks_at))
+  }))
+
+  var tank = Tank(divers, limit)
+  var film = Film(tank)
+  for _ in 0..6 {
+    tank.press_to(rng.below(limit + 1), 0, now => film.record(now))
+    text = film.develop(tank)
+    lines = text.lines()
+    for row, line in lines {
+      expect line.char_count() <= 80
+      for column, c in line.char_list() {
+        // The lanes' numbers come between a frame's corner and its caption.
+        if c == '╰' { expect begins_with_a_time(lines[row + 2][column - 2..]) }
+      }
+    }
+  }
+}
+
+fn begins_with_a_time(text: Str) -> Bool {
+  (seconds, _) = (text.strip_prefix("  ") else return false).cut_text(" s  ")
+  seconds.to_float() is not none
 }
