@@ -6,7 +6,7 @@ const water_rows = 6
 const page_width = 80
 const margin = "  "
 
-// Frames are at least this wide, so that a small tank's line up while their captions grow.
+// Frames are at least this wide, so that a small tank's line up from one strip to the next.
 const least_width = 18
 
 pub type Film {
@@ -36,7 +36,10 @@ pub fn Film.develop(edit self, pose: Tank) -> Text {
   // The last still has the divers where the pose does, but its lamps are only starting to change.
   _ = @stills.pop()
   last = picture.draw(pose, water_rows)
-  width = max(widest_line(last), least_width) + margin.size
+
+  // The frames are all as wide as the last, except for their captions.
+  captions = @stills.map(still => picture.caption(still))
+  width = max(widest_line(last + captions), least_width) + margin.size
 
   // A tank that fills the page gets two frames, one above the other.
   across = (page_width / width).clamp(1, 4)
@@ -53,7 +56,7 @@ pub fn Film.develop(edit self, pose: Tank) -> Text {
   text
 }
 
-fn widest_line(frame: [Text]) -> Int { frame.map(line => line.char_count()).max() else 0 }
+fn widest_line(lines: [Text]) -> Int { lines.map(line => line.char_count()).max() else 0 }
 
 fn side_by_side(frames: [List<Text>], width: Int) -> Text {
   var text = "\n"

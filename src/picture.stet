@@ -33,9 +33,11 @@ pub fn draw(tank: Tank, rows: Rows) -> List<Text> {
 
   lines.push("╰{"─".repeat(2 * tank.lanes.size + 5)}╯")
   lines.push(numbers)
-  lines.push("{in_seconds(tank.ticks)}  {in_kpa(tank.pressure)} kPa")
+  lines.push(caption(tank))
   lines
 }
+
+pub fn caption(tank: Tank) -> Text { "{in_seconds(tank.ticks)}  {in_kpa(tank.pressure)} kPa" }
 
 // Each lane is drawn to its own scale. Only a diver that's at the surface gets the top row, and
 // only one that's on the floor gets the bottom row.
