@@ -50,3 +50,7 @@ test "a cue for 64 divers is written as it was read" (sunk: Mask) {
   cast = many_divers(64)
   expect parse("{cast}cue {marks(parse(cast).divers, sunk)} All").cues[0].sunk == sunk
 }
+
+test "a cue after a lone carriage return isn't taken for part of a name" {
+  expect parse("{duet}cue ^v One\rcue v^ Two\r") fails BadShow { line: 4, .. }
+}
