@@ -54,3 +54,16 @@ test "a cue for 64 divers is written as it was read" (sunk: Mask) {
 test "a cue after a lone carriage return isn't taken for part of a name" {
   expect parse("{duet}cue ^v One\rcue v^ Two\r") fails BadShow { line: 4, .. }
 }
+
+// These are all the line breaks in Unicode, any of which an editor may show as one.
+test "whatever ends the line before it, a cue is read or the show is refused there" {
+  before = each("cue ^v One", "# A note", "diver Cy sinks 2 rises 1", "")
+  ending = each("\n", "\r\n", "\r", "\u{b}", "\u{c}", "\u{85}", "\u{2028}", "\u{2029}")
+  wanted = if before.starts_with("diver") { "v^^" } else { "v^" }
+  source = "{duet}{before}{ending}cue {wanted} Two\n"
+  if ending.ends_with("\n") or (before == "" and ending is "\r" | "\u{c}") {
+    expect parse(source).cues.last() == Cue { name: "Two", sunk: 1 }
+  } else {
+    expect parse(source) fails BadShow { line: 4, .. }
+  }
+}
