@@ -34,5 +34,7 @@ The spec is a short brief. These are the guesses that matter most.
 - A show needs one limit and at least one diver, and may have no cues. Divers come before cues, and
   no two have the same name, ignoring case. A diver may sink above the limit.
 - `#` starts a comment only at the start of a line. Names can't have control characters.
+- Lines end with LF or CR LF. Any other line break in the middle of one is a mistake, even in a
+  comment.
 - The first mistake in a show is reported with its line, and nothing is performed.
 - Stills fit in 80 columns for up to 35 divers. A wider tank is printed whole.

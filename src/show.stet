@@ -20,6 +20,7 @@ pub data Show { limit: Pressure, divers: Cast, cues: List<Cue> }
 
 pub table Mistake | message: Str {
   not_utf8        | "the line isn't UTF-8"
+  stray_break     | "a line has to end with LF or CR LF, and this one has another kind of break"
   control_char    | "the line has a control character"
   unknown_line    | "a line begins with limit, diver, cue or #"
   bad_limit       | "expected: limit KPA"
@@ -56,6 +57,11 @@ type Draft { limit: Pressure? = none, divers: Cast = [], cues: List<Cue> = [] }
 
 fn Draft.add_line(edit self, line: [u8]) {
   text = line.utf8() else fail Mistake.not_utf8
+
+  // An editor may show what follows as a line of its own, so it mustn't vanish into a name or a
+  // comment.
+  if text.trim().char_list().any(is_line_break) { fail Mistake.stray_break }
+
   words = text.words().list()
   if words.is_empty() or words[0].starts_with("#") { return }
 
@@ -75,6 +81,8 @@ fn Draft.add_line(edit self, line: [u8]) {
     else => fail Mistake.unknown_line
   }
 }
+
+fn is_line_break(c: Char) -> Bool { c is '\n'..='\r' | '\u{85}' | '\u{2028}' | '\u{2029}' }
 
 fn parse_pressure(text: Str) -> Pressure { pressure.parse(text) else fail Mistake.bad_pressure }
 

@@ -19,6 +19,7 @@ test "each mistake is reported with its line" {
   cases: List<(Text, Mistake)> = [
     ("dive", :unknown_line),
     ("cue ^v \u{1b}[2J", :control_char),
+    ("# A note\rcue ^v One", :stray_break),
     ("limit", :bad_limit),
     ("limit 9", :second_limit),
     ("diver Cy rises 1 sinks 2", :bad_diver),
