@@ -1,4 +1,5 @@
 // These tests run the real main on a simulated machine.
+import extra/tui
 import server/scenarios { CommandResult, run_command, start_command }
 import ./model { Level, crowded_cast, distances, gentlest_plan, sunk_after }
 
@@ -59,6 +60,29 @@ test "a live show takes as long as the dance, and can't be quiet" with scenarios
     refused = run_command("duet --live --quiet")
     expect refused.exit_code == 2 and refused.stderr.contains("choose either --quiet or --live")
   })
+}
+
+// Animates a short dive in a terminal of this size. Returns all that has been left on its screen,
+// or has scrolled off it.
+fn watch_live(diver_count: Size, columns: tui.Dimension, rows: tui.Dimension) -> Text {
+  cast = List.filled_by(diver_count, i => "diver D{i} sinks 0.2 rises 0.1\n").join("")
+  source = "limit 1\n{cast}cue {"v".repeat(diver_count)} Dive"
+  process = start_command("--live", piped_input: source.bytes, has_terminal: true)
+  process.resize(columns, rows)
+  expect process.wait_for_exit(1m) == 0
+
+  var pane = tui.Pane.new(columns, rows, 1000)
+  _ = pane.push(process.terminal_output().bytes)
+  pane.resize(columns, 500)
+  pane.frame(0).text()
+}
+
+test "a live tank that's wider than the terminal says that it's cut off" with scenarios {
+  with_tool(() => { expect watch_live(50, 80, 24).contains("Cut off") })
+}
+
+test "a live tank in a short terminal leaves just its last frame behind" with scenarios {
+  with_tool(() => { expect watch_live(2, 80, 12).count("━┳━") == 1 })
 }
 
 test "cues with no plan are named, and the show goes on" with scenarios {
