@@ -85,6 +85,23 @@ test "a live tank in a short terminal leaves just its last frame behind" with sc
   with_tool(() => { expect watch_live(2, 80, 12).count("━┳━") == 1 })
 }
 
+type DiverCount = Int where 1 <= it <= 64
+type Columns = Int where 20 <= it <= 160
+type Rows = Int where 8 <= it <= 30  // The smallest picture of a tank takes eight, with the cursor.
+
+test "in any terminal, a live tank is drawn once, and is whole or says that it isn't" (
+  diver_count: DiverCount,
+  columns: Columns,
+  rows: Rows,
+) with scenarios {
+  with_tool(() => {
+    shown = watch_live(diver_count, columns, rows)
+    is_whole = shown.contains("│{" o".repeat(diver_count)}     │")
+    expect shown.contains("Cut off") != is_whole
+    expect shown.count("│~") == 1 and shown.count("╰") == 1 and shown.count("    *") == 1
+  })
+}
+
 test "cues with no plan are named, and the show goes on" with scenarios {
   tangle = """
     limit 6
