@@ -39,7 +39,7 @@ pub fn Film.develop(edit self, pose: Tank) -> Text {
 
   // The frames are all as wide as the last, except for their captions.
   captions = @stills.map(still => picture.caption(still))
-  width = max(widest_line(last + captions), least_width) + margin.size
+  width = max(picture.widest_line(last + captions), least_width) + margin.size
 
   // A tank that fills the page gets two frames, one above the other.
   across = (page_width / width).clamp(1, 4)
@@ -55,8 +55,6 @@ pub fn Film.develop(edit self, pose: Tank) -> Text {
   for strip in frames.chunks(across) { text.add(side_by_side(strip, width)) }
   text
 }
-
-fn widest_line(lines: [Text]) -> Int { lines.map(line => line.char_count()).max() else 0 }
 
 fn side_by_side(frames: [List<Text>], width: Int) -> Text {
   var text = "\n"

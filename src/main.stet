@@ -39,7 +39,7 @@ type View = hidden | stills(Film) | animated(Screen)
 fn View.new(options: Options, tonight: Show) -> View {
   if options.quiet { return :hidden }
   if options.live {
-    :animated(Screen())
+    :animated(Screen(Terminal.size(:output)))
   } else {
     :stills(Film(Tank(tonight.divers, tonight.limit)))
   }
@@ -54,7 +54,7 @@ fn View.follow(edit self, event: Event, tank: Tank, add: fn([u8]) fails io.Error
       :settles => add(film.develop(tank))
     }
     :animated(screen) => match event {
-      :begins(_, _) | :ends(_, _) => screen = Screen()
+      :begins(_, _) | :ends(_, _) => screen = Screen(Terminal.size(:output))
       :tick => if live.is_frame_due(tank) {
         add(screen.frame(tank))
         _ = tasks.sleep(live.frame_time)

@@ -39,6 +39,8 @@ pub fn draw(tank: Tank, rows: Rows) -> List<Text> {
 
 pub fn caption(tank: Tank) -> Text { "{in_seconds(tank.ticks)}  {in_kpa(tank.pressure)} kPa" }
 
+pub fn widest_line(lines: [Text]) -> Int { lines.map(line => line.char_count()).max() else 0 }
+
 // Each lane is drawn to its own scale. Only a diver that's at the surface gets the top row, and
 // only one that's on the floor gets the bottom row.
 pub fn row_of(of: Lane, rows: Rows) -> Int {
