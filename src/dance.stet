@@ -30,6 +30,9 @@ pub fn perform<E>(show: Show, watch: fn(Event, Tank) fails E) -> List<Outcome> {
     every end_cue(_, cue, outcome) returned _ { result.get(cue) == outcome }
   }
 
+  // The one tank lasts for the whole show, so no diver is put back in place between cues.
+  claim Tank.new.calls.size <= 1
+
   planner = Planner(show.divers, show.limit)
   var tank = Tank(show.divers, show.limit), outcomes = List<Outcome>()
   for i in 0..show.cues.size {
@@ -84,6 +87,9 @@ fn attempt<E>(
 
   claim if succeeds and result is :no_plan(_) { identical(tank, old tank) }
   claim before play(_, plan) { not play called and begin_cue(plan: plan) returned _ }
+
+  // Every stroke of the piston has its lamps set for this cue.
+  claim before Tank.press_to(_, _, lit_for) { lit_for == show.cues[cue].sunk }
 
   wanted = show.cues[cue].sunk
   proof obstacle.only_obstacles_matter(show.divers, show.limit, 0, wanted)
@@ -151,6 +157,7 @@ fn play<E>(
   }
 
   claim if succeeds { make_change.calls.size == max(plan.size, 1) }
+  claim never uses Tank.press_to except [make_change]
 
   // The lamps still have to show a cue that the divers are already in.
   if plan.is_empty() { make_change(edit tank, tank.pressure, wanted, watch) }
@@ -173,6 +180,8 @@ fn make_change<E>(edit tank: Tank, goal: Pressure, wanted: Mask, watch: fn(Event
   claim if succeeds {
     tank.pressure == goal and tank.is_at_rest() and has_visited(tank, old tank, [goal])
   }
+
+  claim before Tank.press_to(_, target) { target == goal and not Tank.press_to called }
 
   tank.press_to(goal, wanted, now => watch(:tick, now))
   watch(:settles, tank)
