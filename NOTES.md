@@ -8,6 +8,11 @@ The spec is a short brief. These are the guesses that matter most.
 - **How large can a show be?** An arrangement is one 64-bit mask, so there are at most 64 divers.
   Fixed point needs a range, so pressures go from 0 to 1,000 kPa, in steps of 1 Pa. There's no limit
   on cues.
+- **Should a plan keep a safe margin from the thresholds?** Here the fewest changes come first. If a
+  diver sinks right at the limit or rises at 0, or two thresholds are a pascal apart, the piston may
+  stop right on one, and the diver is slow to start. Such a cue could have no plan instead.
+- **What should `--live` do with a tank that's wider than the terminal?** Here it's cut off, with a
+  warning. It could be refused, or drawn with narrower lanes.
 
 ## Rules that must always hold
 1. The pressure never goes over the tank's limit, not even for one tick.

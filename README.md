@@ -60,7 +60,8 @@ possible if the pairs nest like these two, one inside the next, and the limit le
   integers. It shares no tables with the search, and it alone decides whether a cue was reached.
 - **The longer proofs** are in src/proofs/.
 
-A thousand random cues for 64 divers take about 3 seconds, or 7 with pictures, in under 20 MB.
+A thousand random cues for 64 divers take about 3 seconds, or 7 with pictures, in under 20 MB. That's
+with thresholds of up to 16 kPa. Every tick is simulated, so the deepest lanes take 30 times as long.
 
 ## What's proved
 These hold for every show, of up to 64 divers and 1,000 kPa. "Could reach" always means by the
@@ -100,8 +101,7 @@ are checked at run time.
 
 ## What's only tested
 - Each change goes to the nearest stop that any shortest plan could use. That's compared with a plain
-  search for up to seven divers. It's only proved to be the nearest that keeps to the route that the
-  search found.
+  search for up to seven divers.
 - A dive takes as long as a floating-point model says, the piston keeps to its speed, and the lamps
   fade at theirs.
 - Reading a show, drawing the tank, and putting each cue's plan and outcome into words. Generated
