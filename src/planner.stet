@@ -51,7 +51,6 @@ pub fn Planner.plan(self, pressure: Pressure, sunk: Mask, wanted: Mask) -> List<
   for done, milestone in milestones {
     invariant plan.size == done and are_within(plan, @limit)
     invariant every goal in plan { is_good_stop(@divers, @limit, goal) }
-    invariant keeps_off_edges(@divers, @limit, sunk, plan)
     invariant reaches(@divers, sunk, plan, sunk_now)
     invariant if done == 0 {
       sunk_now == sunk

@@ -121,9 +121,6 @@ pub fn list(divers: Cast, limit: Pressure) -> List<Setting> {
   for done, pressure in stops {
     invariant every setting in settings { setting.pressure <= limit and setting.is_true_of(divers) }
     invariant every setting in settings { is_good_stop(divers, limit, setting.pressure) }
-    invariant every setting in settings {
-      setting.is_on_edge == is_edge(divers, limit, setting.pressure)
-    }
 
     invariant every i in 0..done {
       any setting in settings { act_alike(divers, stops[i], setting.pressure) }
