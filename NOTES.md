@@ -1,18 +1,7 @@
 # Notes
 
 ## Open questions
-The spec is a short brief. These are the guesses that matter most.
-- **Does a cue place every diver?** Here it does. There's no "anywhere" mark.
-- **What follows a cue with no plan?** Here the piston holds still, and the show goes on to the next
-  cue. It could stop instead.
-- **How large can a show be?** An arrangement is one 64-bit mask, so there are at most 64 divers.
-  Fixed point needs a range, so pressures go from 0 to 1,000 kPa, in steps of 1 Pa. There's no limit
-  on cues.
-- **Should a plan keep a safe margin from the thresholds?** Here the fewest changes come first. If a
-  diver sinks right at the limit or rises at 0, or two thresholds are a pascal apart, the piston may
-  stop right on one, and the diver is slow to start. Such a cue could have no plan instead.
-- **What should `--live` do with a tank that's wider than the terminal?** Here it's cut off, with a
-  warning. It could be refused, or drawn with narrower lanes.
+None.
 
 ## Rules that must always hold
 1. The pressure never goes over the tank's limit, not even for one tick.
@@ -22,9 +11,16 @@ The spec is a short brief. These are the guesses that matter most.
 4. A cue is called reached only when the simulation shows each diver at rest in its requested place.
 5. Every cue with no plan is named, and a cue is said to have no plan only if no pressures within
    the limit could reach it.
-6. A plan reaches its cue in the fewest pressure changes.
+6. A plan reaches its cue in the fewest pressure changes. Timing never changes a plan.
+7. A cue is called on time only if the simulation reaches it at exactly its due time, and late only
+   if it started as soon as it could and was reached after that time.
+8. Every reached cue's hold lasts in full, and nothing moves during it.
+9. The schedule has every move of the piston, at the time that the dance makes it, and no others.
 
 ## Other rules that a user would notice
+- A cue places every diver. There's no "anywhere" mark, and no limit on cues.
+- The fewest changes come before a safety margin. If a diver sinks right at the limit or rises at 0,
+  or two thresholds are a pascal apart, the piston may stop right on one.
 - The piston stops halfway between two thresholds, counting 0 and the limit as thresholds, and at
   most 0.5 kPa past the highest diver's. It stops right on one only if no pressure off them would
   leave the divers in the same places. Halfway is rounded down to a whole pascal.
@@ -35,7 +31,21 @@ The spec is a short brief. These are the guesses that matter most.
   each lane to its own scale, and number it by its last digit.
 - A cue that the divers are already in has the plan "hold still", and is still judged by the tank.
 - If the tank ever disagreed with a plan, the cue would be named as missed.
-- A cue with no plan gets one reason, even if there are several.
+- A cue with no plan gets one reason, even if there are several. It takes no time, whatever its `due`
+  and `hold` say, and is never late. The show goes on to the next cue.
+- A cue can start once the one before is reached and its hold is over. If it has a due time, the tank
+  first waits as it is, lamps too, so that the cue is reached on that very tick. If there isn't time,
+  it starts at once and is late, and later cues keep their own due times.
+- A cue is reached once its lamps are steady too, so even "hold still" can take 0.32 s.
+- A late cue counts as reached, but the summary names it and the exit code is 1.
+- Times are rounded down to a tenth of a second. Lateness and the schedule are exact.
+- `due` and `hold` apply to the nearest cue above, once each. Each due time has to be later than
+  every earlier one, even that of a cue with no plan.
+- Seconds go from 0 to 86400, in tenths. They're spelled like pressures, so 1.50 and 1e2 will do. The
+  show itself may last longer.
+- A wait or a hold adds no strip of stills, and takes real time only with `--live`.
+- `--schedule` prints only a row for each pressure change, so "hold still" has none. The summary's
+  "Late" and "No plan" lines go to standard error. It can't be used with `--quiet` or `--live`.
 - A show needs one limit and at least one diver, and may have no cues. Divers come before cues, and
   no two have the same name, ignoring case. A diver may sink above the limit.
 - `#` starts a comment only at the start of a line. Names can't have control characters.
