@@ -6,8 +6,6 @@
 import ./pressure { Pressure }
 import ./show { Diver }
 
-pub const ticks_per_second = 50
-
 // A depth is measured by the pressure of that much water, so a pascal is about 0.1 mm. Depths and
 // speeds have 24 bits of fraction, which keeps even the faintest pull from rounding to nothing.
 const pascal = 1 << 24

@@ -1,7 +1,7 @@
 // Draws the tank as text: the lamps on top, the lanes below them and the piston on the right.
 import ./lane { Lane }
 import ./pressure { in_kpa }
-import ./report { in_seconds }
+import ./seconds { in_seconds }
 import ./tank { Tank }
 
 // How many rows of water to draw. There has to be one between the surface and the floor.

@@ -1,9 +1,9 @@
 // The words that are printed around the dance.
 import unicode
 import ./dance { Event, Outcome }
-import ./lane
 import ./obstacle { Obstacle }
 import ./pressure { Pressure, in_kpa }
+import ./seconds { in_seconds }
 import ./show { Cue, Show, marks }
 import ./tank { Tank }
 
@@ -64,11 +64,6 @@ spec fn roll_call(cues: [Cue], outcomes: [Outcome], count: Int) -> [u8] {
     :missed => "Missed cue {count}: {cues[count - 1].name}\n".bytes
     :no_plan(_) => "No plan for cue {count}: {cues[count - 1].name}\n".bytes
   }
-}
-
-pub fn in_seconds(ticks: Int) -> Text {
-  tenths = ticks * 10 / lane.ticks_per_second
-  "{tenths / 10}.{tenths % 10} s"
 }
 
 fn title(show: Show, cue: Size) -> Text { "{cue + 1}: {show.cues[cue].name}" }
