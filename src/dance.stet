@@ -4,6 +4,7 @@ import ./mask { Mask }
 import ./obstacle { Obstacle, is_clear }
 import ./planner { Planner }
 import ./pressure { Pressure }
+import ./seconds { Ticks }
 import ./settings { is_good_stop, keeps_off_edges }
 import ./show { Cue, Show }
 import ./tank { Tank }
@@ -18,6 +19,7 @@ pub type Event =
   | tick
   | settles  // A pressure change is over, and everything is still.
   | ends(cue: Size, outcome: Outcome)
+  | held  // The hold of the cue that just ended is over.
 
 // Returns each cue's outcome. `watch` is told of each event as it happens.
 pub fn perform<E>(show: Show, watch: fn(Event, Tank) fails E) -> List<Outcome> {
@@ -42,6 +44,7 @@ pub fn perform<E>(show: Show, watch: fn(Event, Tank) fails E) -> List<Outcome> {
 
     outcome = attempt(edit tank, show, i, planner, watch)
     end_cue(show, i, outcome, tank, watch)
+    if outcome is :reached and show.cues[i].hold is some(length) { hold(edit tank, length, watch) }
     outcomes.push(outcome)
   }
 
@@ -131,6 +134,13 @@ fn end_cue<E>(show: Show, cue: Size, outcome: Outcome, tank: Tank, watch: fn(Eve
   proved require is_judged(tank, show, cue, outcome) and is_due(show, cue, outcome)
 
   watch(:ends(cue, outcome), tank)
+}
+
+fn hold<E>(edit tank: Tank, length: Ticks, watch: fn(Event, Tank) fails E) {
+  proved require tank.is_at_rest()
+
+  tank.wait_until(tank.ticks + length)
+  watch(:held, tank)
 }
 
 fn play<E>(

@@ -49,7 +49,7 @@ fn View.follow(edit self, event: Event, tank: Tank, add: fn([u8]) fails io.Error
   match edit self {
     :hidden => {}
     :stills(film) => match event {
-      :begins(_, _) | :ends(_, _) => {}
+      :begins(_, _) | :ends(_, _) | :held => {}
       :tick => film.record(tank)
       :settles => add(film.develop(tank))
     }
@@ -60,6 +60,7 @@ fn View.follow(edit self, event: Event, tank: Tank, add: fn([u8]) fails io.Error
         _ = tasks.sleep(live.frame_time)
       }
       :settles => add(screen.frame(tank))
+      :held => {}
     }
   }
 }
@@ -76,7 +77,7 @@ fn present(tonight: Show, options: Options, add: fn([u8]) fails io.Error) -> Boo
   add(report.cast_list(tonight))
   var view = View(options, tonight)
   outcomes = dance.perform(tonight, (event, tank) => {
-    if event is :begins(_, _) | :ends(_, _) { add(report.commentary(tonight, event, tank)) }
+    if event is not :tick { add(report.commentary(tonight, event, tank)) }
     view.follow(event, tank, add)
   })
 

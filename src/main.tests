@@ -134,6 +134,43 @@ test "cues with no plan are named, and the show goes on" with scenarios {
   })
 }
 
+const ann_and_bo = "limit 10\ndiver Ann sinks 4 rises 3\ndiver Bo sinks 5.5 rises 1\n"
+
+// Runs a show with --quiet. The result leaves out the limit and the list of divers.
+fn run_quietly(source: Str) -> CommandResult {
+  run = run_command("--quiet", input: source)
+  CommandResult { ..run, stdout: run.stdout.split_text("\n\n").list()[2..].join("\n\n") }
+}
+
+test "a hold puts off the next cue, and even a day's takes no time to print" with scenarios {
+  source = "{ann_and_bo}cue ^v Solo\nhold 5\ncue v^ Reply\nhold 86400\ncue ^^ Bow\nhold 0\n"
+  stdout = """
+    Cue 1: Solo  ^v
+      Plan: press to 6, ease to 2.
+      Reached at 8.3 s.
+      Held until 13.3 s.
+
+    Cue 2: Reply  v^
+      Plan: ease to 0.5, press to 4.75.
+      Reached at 21.0 s.
+      Held until 86421.0 s.
+
+    Cue 3: Bow  ^^
+      Plan: ease to 2.
+      Reached at 86423.4 s.
+      Held until 86423.4 s.
+
+    Reached 3 of 3 cues.
+
+    """
+  with_tool(() => {
+    start = Clock.monotonic()
+    expect run_quietly(source) == CommandResult { stdout }
+    expect run_command("", input: source).stdout.contains("86423.4 s  2 kPa\n  Reached at ")
+    expect Clock.monotonic() - start < 1s
+  })
+}
+
 // Returns the pressures on a printed plan's line, in pascals, and checks the verb before each.
 fn read_plan(line: Str, start: Int) -> List<Int> {
   if line == "  Plan: hold still." { return [] }

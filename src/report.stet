@@ -17,7 +17,7 @@ pub fn cast_list(show: Show) -> Text {
   "Pressures are in kPa. The tank's limit is {in_kpa(show.limit)}.\n\n{listing}"
 }
 
-// Returns the lines that announce the start or the end of a cue.
+// Returns the lines that announce the start or the end of a cue, or the end of its hold.
 pub fn commentary(show: Show, event: Event, tank: Tank) -> Text {
   match event {
     :begins(cue, plan) => "{heading(show, cue)}  {plan_in_words(tank.pressure, plan)}\n"
@@ -25,6 +25,7 @@ pub fn commentary(show: Show, event: Event, tank: Tank) -> Text {
     :ends(_, :reached) => "  Reached at {in_seconds(tank.ticks)}.\n"
     :ends(_, :missed) => "  Missed: the tank shows {marks(show.divers, tank.sunk())}.\n"
     :ends(cue, :no_plan(reason)) => "{heading(show, cue)}  No plan: {explanation(show, reason)}.\n"
+    :held => "  Held until {in_seconds(tank.ticks)}.\n"
   }
 }
 

@@ -2,6 +2,7 @@
 import unicode
 import ./mask { Mask }
 import ./pressure { Pressure }
+import ./seconds { Ticks }
 
 pub data Diver { name: Text, sinks_at: Pressure, rises_at: Pressure } where rises_at < sinks_at
 
@@ -14,7 +15,11 @@ pub spec fn ends_sunk(diver: Diver, was_sunk: Bool, pressure: Int) -> Bool {
 pub type Cast = List<Diver> where it.size <= mask.capacity
 
 // The divers in `sunk` are to lie on the bottom, and all the others are to float.
-pub data Cue { name: Text, sunk: Mask }
+pub data Cue {
+  name: Text,
+  sunk: Mask,
+  hold: Ticks? = none,  // how long everything stays still once it's reached
+}
 
 pub data Show { limit: Pressure, divers: Cast, cues: List<Cue> }
 
@@ -22,10 +27,12 @@ pub table Mistake | message: Str {
   not_utf8        | "the line isn't UTF-8"
   stray_break     | "a line has to end with LF or CR LF, and this one has another kind of break"
   control_char    | "the line has a control character"
-  unknown_line    | "a line begins with limit, diver, cue or #"
+  unknown_line    | "a line begins with limit, diver, cue, hold or #"
   bad_limit       | "expected: limit KPA"
   bad_diver       | "expected: diver NAME sinks KPA rises KPA"
   bad_cue         | "expected: cue MARKS NAME, where each mark is ^ or v"
+  bad_hold        | "expected: hold SECONDS"
+  bad_seconds     | "a time is a number of seconds from 0 to 86400, with up to one decimal place"
   bad_pressure    | "a pressure is a number of kPa from 0 to 1000, with up to three decimal places"
   second_limit    | "the tank already has a limit"
   rises_too_high  | "a diver has to rise at a lower pressure than it sinks at"
@@ -33,6 +40,8 @@ pub table Mistake | message: Str {
   too_many_divers | "the tank holds at most 64 divers"
   late_diver      | "the divers have to come before the cues"
   wrong_width     | "a cue needs one mark for each diver above it"
+  no_cue_above    | "this line needs a cue above it"
+  second_hold     | "the cue already has a hold"
   no_limit        | "the show needs a limit line"
   no_divers       | "the show needs a diver"
 }
@@ -78,6 +87,8 @@ fn Draft.add_line(edit self, line: [u8]) {
     ["diver", ..] => fail Mistake.bad_diver
     ["cue", marks, _, ..] => @add_cue(marks, words[2..].join(" "))
     ["cue", ..] => fail Mistake.bad_cue
+    ["hold", length] => @set_hold(parse_seconds(length))
+    ["hold", ..] => fail Mistake.bad_hold
     else => fail Mistake.unknown_line
   }
 }
@@ -85,6 +96,8 @@ fn Draft.add_line(edit self, line: [u8]) {
 fn is_line_break(c: Char) -> Bool { c is '\n'..='\r' | '\u{85}' | '\u{2028}' | '\u{2029}' }
 
 fn parse_pressure(text: Str) -> Pressure { pressure.parse(text) else fail Mistake.bad_pressure }
+
+fn parse_seconds(text: Str) -> Ticks { seconds.parse(text) else fail Mistake.bad_seconds }
 
 fn Draft.set_limit(edit self, limit: Pressure) {
   if @limit is not none { fail Mistake.second_limit }
@@ -113,6 +126,12 @@ fn Draft.add_cue(edit self, marks: Str, take name: Text) {
   if marks.bytes.any(mark => mark != '^' and mark != 'v') { fail Mistake.bad_cue }
   if marks.size != @divers.size { fail Mistake.wrong_width }
   @cues.push(Cue { name, sunk: mask.of(marks.bytes, mark => mark == 'v') })
+}
+
+fn Draft.set_hold(edit self, hold: Ticks) {
+  edit cue = @cues.last() else fail Mistake.no_cue_above
+  if cue.hold is not none { fail Mistake.second_hold }
+  cue.hold = hold
 }
 
 // Writes an arrangement as a cue line does.

@@ -30,9 +30,30 @@ test "each mistake is reported with its line" {
     ("cue ^x Odd", :bad_cue),
     ("cue ^ Short", :wrong_width),
     ("cue ^^^ Long", :wrong_width),
+    ("hold 1", :no_cue_above),
   ]
   (line, mistake) = each(cases)
   expect parse(duet + line) fails BadShow { line: 4, mistake }
+}
+
+test "a cue's timing goes with the nearest cue above it" {
+  expect parse("{duet}cue ^v A\nhold 0\ncue ^v B\ncue ^v C\n\n# A rest.\nhold 4.5").cues == [
+    Cue { name: "A", sunk: 0b10, hold: 0 },
+    Cue { name: "B", sunk: 0b10 },
+    Cue { name: "C", sunk: 0b10, hold: 225 },
+  ]
+}
+
+test "each mistake in a cue's timing is reported with its line" {
+  cases: List<(Text, Mistake)> = [
+    ("hold", :bad_hold),
+    ("hold 2 s", :bad_hold),
+    ("hold 1.25", :bad_seconds),
+    ("hold 86400.1", :bad_seconds),
+    ("hold 0", :second_hold),
+  ]
+  (line, mistake) = each(cases)
+  expect parse("{duet}cue ^v A\nhold 0\n{line}") fails BadShow { line: 6, mistake }
 }
 
 test "mistakes in the show as a whole" {

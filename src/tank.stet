@@ -33,6 +33,16 @@ pub fn Tank.sunk(self) -> Mask {
 
 pub fn Tank.is_at_rest(self) -> Bool { @lanes.all(lane => lane.is_resting(@pressure)) }
 
+// Lets time pass with everything as it is, lamps too. No tick would move a diver that's at rest, so
+// the ticks are counted and not played.
+pub fn Tank.wait_until(edit self, time: Int) {
+  proved require @is_at_rest() and time >= @ticks
+  claim @ticks == time and @limit == old @limit and @pressure == old @pressure
+  claim @lanes == old @lanes
+
+  @ticks = time
+}
+
 // Drives the piston to `goal`, and goes on until the divers and the lamps are still. `wanted` is
 // only for the lamps. `watch` sees the tank after each tick.
 pub fn Tank.press_to<E>(edit self, goal: Pressure, wanted: Mask, watch: fn(Tank) fails E) {
