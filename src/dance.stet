@@ -10,12 +10,17 @@ import ./show { Cue, Show }
 import ./tank { Tank }
 import ./thresholds { can_reach, can_rest, is_shortest, is_sunk_after }
 
-// A cue is missed if the tank disagrees with its plan. `perform` is proved never to miss one.
-pub type Outcome = reached | missed | no_plan(Obstacle)
+pub type Outcome =
+  | reached  // If the cue has a due time, it was reached on time.
+  | late(ticks: Int)
+  | missed  // The tank disagrees with the plan. `perform` is proved never to miss a cue.
+  | no_plan(Obstacle)
+
+pub fn Outcome.counts_as_reached(self) -> Bool { self is :reached | :late(_) }
 
 // The numbers are positions among the show's cues. A cue with no plan ends without beginning.
 pub type Event =
-  | begins(cue: Size, plan: List<Pressure>)
+  | begins(cue: Size, plan: List<Pressure>, start: Int)
   | tick
   | settles  // A pressure change is over, and everything is still.
   | ends(cue: Size, outcome: Outcome)
@@ -44,7 +49,10 @@ pub fn perform<E>(show: Show, watch: fn(Event, Tank) fails E) -> List<Outcome> {
 
     outcome = attempt(edit tank, show, i, planner, watch)
     end_cue(show, i, outcome, tank, watch)
-    if outcome is :reached and show.cues[i].hold is some(length) { hold(edit tank, length, watch) }
+    if outcome.counts_as_reached() and show.cues[i].hold is some(length) {
+      hold(edit tank, length, watch)
+    }
+
     outcomes.push(outcome)
   }
 
@@ -63,7 +71,7 @@ pub fn rehearse(show: Show) -> List<Outcome> {
 pub spec fn is_due(show: Show, cue: Int, outcome: Outcome) -> Bool {
   Cue { sunk: wanted, .. } = show.cues.get(cue) else return false
   if can_reach(show.divers, show.limit, 0, wanted) {
-    outcome is :reached
+    outcome is :reached | :late(_)
   } else {
     outcome is :no_plan(_)
   }
@@ -100,8 +108,24 @@ fn attempt<E>(
   prove can_rest(show.divers, tank.sunk(), tank.pressure)
   plan =
     planner.plan(tank.pressure, tank.sunk(), wanted) else return :no_plan(obstacle_to(show, wanted))
-  begin_cue(show, cue, plan, tank, watch)
-  play(edit tank, plan, wanted, watch)
+  start = start_time(tank, plan, show.cues[cue])
+  begin_cue(show, cue, plan, start, tank, watch)
+  tank.wait_until(start)
+  outcome = play(edit tank, plan, wanted, watch)
+  if outcome is :reached and show.cues[cue].due is some(due) and tank.ticks > due {
+    return :late(tank.ticks - due)
+  }
+
+  outcome
+}
+
+// Returns the start that has the cue reached at its due time, or else the soonest that there is.
+// Only the simulation can say how long a plan takes, so this tries it in a copy of the tank.
+fn start_time(tank: Tank, plan: [Pressure], cue: Cue) -> Int {
+  due = cue.due else return tank.ticks
+  var trial = copy tank
+  _ = play(edit trial, plan, cue.sunk, (_, _) => {})
+  tank.ticks + max(due - trial.ticks, 0)
 }
 
 fn obstacle_to(show: Show, wanted: Mask) -> Obstacle {
@@ -116,6 +140,7 @@ fn begin_cue<E>(
   show: Show,
   cue: Size,
   plan: [Pressure],
+  start: Int,
   tank: Tank,
   watch: fn(Event, Tank) fails E,
 ) {
@@ -124,7 +149,7 @@ fn begin_cue<E>(
   proved require every goal in plan { is_good_stop(show.divers, show.limit, goal) }
   proved require keeps_off_edges(show.divers, show.limit, tank.sunk(), plan)
 
-  watch(:begins(cue, plan), tank)
+  watch(:begins(cue, plan, start), tank)
 }
 
 // Every outcome is announced here, so this is where it has to be true of the show that was asked
@@ -201,7 +226,7 @@ fn make_change<E>(edit tank: Tank, goal: Pressure, wanted: Mask, watch: fn(Event
 spec fn is_judged(tank: Tank, show: Show, cue: Int, outcome: Outcome) -> Bool {
   Cue { sunk: wanted, .. } = show.cues.get(cue) else return false
   match outcome {
-    :reached => shows(tank, wanted)
+    :reached | :late(_) => shows(tank, wanted)
     :missed => not shows(tank, wanted)
     :no_plan(reason) => obstacle.find(show.divers, show.limit, wanted) == reason
   }

@@ -27,7 +27,7 @@ data Options {
 
 Options is cli.Cli { file as "SHOW", quiet as "-q --quiet" }
 
-const cue_not_reached: u8 = 1
+const cue_fell_short: u8 = 1
 const bad_input: u8 = 2
 const lost_output: u8 = 3
 
@@ -49,12 +49,12 @@ fn View.follow(edit self, event: Event, tank: Tank, add: fn([u8]) fails io.Error
   match edit self {
     :hidden => {}
     :stills(film) => match event {
-      :begins(_, _) | :ends(_, _) | :held => {}
+      :begins(_, _, _) | :ends(_, _) | :held => {}
       :tick => film.record(tank)
       :settles => add(film.develop(tank))
     }
     :animated(screen) => match event {
-      :begins(_, _) | :ends(_, _) => screen = Screen(Terminal.size(:output))
+      :begins(_, _, _) | :ends(_, _) => screen = Screen(Terminal.size(:output))
       :tick => if live.is_frame_due(tank) {
         add(screen.frame(tank))
         _ = tasks.sleep(live.frame_time)
@@ -65,7 +65,7 @@ fn View.follow(edit self, event: Event, tank: Tank, add: fn([u8]) fails io.Error
   }
 }
 
-// Returns true if every cue was reached.
+// Returns true if every cue was reached, and none was late.
 fn present(tonight: Show, options: Options, add: fn([u8]) fails io.Error) -> Bool {
   claim if succeeds { result == is_possible(tonight) }
   claim before report.summary(shown, outcomes) {
@@ -112,5 +112,5 @@ fn main() -> u8 {
     return complain(lost_output, "the output is incomplete: {e}")
   }
 
-  if is_complete { 0 } else { cue_not_reached }
+  if is_complete { 0 } else { cue_fell_short }
 }

@@ -171,6 +171,133 @@ test "a hold puts off the next cue, and even a day's takes no time to print" wit
   })
 }
 
+const punctual_show = """
+  limit 10
+  diver Ann sinks 4 rises 3
+  diver Bo sinks 5.5 rises 1
+  cue ^v Solo
+  due 20
+  hold 4.5
+  cue v^ Reply
+  hold 3
+  # On the last chord.
+  due 45.5
+  cue ^^ Bow
+  """
+
+test "a cue waits, so as to be reached at its due time" with scenarios {
+  stdout = """
+    Cue 1: Solo  ^v
+      Plan: press to 6, ease to 2.
+      Starts at 11.6 s.
+      Reached at 20.0 s, on time.
+      Held until 24.5 s.
+
+    Cue 2: Reply  v^
+      Plan: ease to 0.5, press to 4.75.
+      Starts at 37.8 s.
+      Reached at 45.5 s, on time.
+      Held until 48.5 s.
+
+    Cue 3: Bow  ^^
+      Plan: ease to 2.
+      Reached at 50.8 s.
+
+    Reached 3 of 3 cues.
+
+    """
+  with_tool(() => {
+    expect run_quietly(punctual_show) == CommandResult { stdout }
+  })
+}
+
+const rushed_show = """
+  limit 6
+  diver Limpet sinks 3 rises 1
+  diver Manta sinks 4 rises 2
+  cue vv Duet
+  due 10
+  hold 8
+  cue v^ Limpet alone
+  due 20
+  hold 2
+  cue ^v Manta alone
+  due 21
+  hold 60
+  cue ^^ Bow
+  due 30
+  """
+
+test "a late cue is named, and a cue with no plan takes no time" with scenarios {
+  stdout = """
+    Cue 1: Duet  vv
+      Plan: press to 4.5.
+      Starts at 5.7 s.
+      Reached at 10.0 s, on time.
+      Held until 18.0 s.
+
+    Cue 2: Limpet alone  v^
+      Plan: ease to 1.5.
+      Starts at 18.0 s.
+      Reached at 21.9 s, 1.92 s late.
+      Held until 23.9 s.
+
+    Cue 3: Manta alone  ^v
+      No plan: Manta can't sink without Limpet, and Limpet can't rise without Manta.
+
+    Cue 4: Bow  ^^
+      Plan: ease to 0.5.
+      Starts at 26.5 s.
+      Reached at 30.0 s, on time.
+
+    Reached 3 of 4 cues.
+    Late for cue 2: Limpet alone
+    No plan for cue 3: Manta alone
+
+    """
+  with_tool(() => {
+    expect run_quietly(rushed_show) == CommandResult { exit_code: 1, stdout }
+  })
+}
+
+test "holding still is timed like any plan" with scenarios {
+  cues = "cue ^^ Lights up\ndue 0.3\ncue ^^ Welcome\ndue 5\nhold 2\ncue ^^ Safety talk\ndue 7\n"
+  stdout = """
+    Cue 1: Lights up  ^^
+      Plan: hold still.
+      Starts at 0.0 s.
+      Reached at 0.3 s, 0.02 s late.
+
+    Cue 2: Welcome  ^^
+      Plan: hold still.
+      Starts at 5.0 s.
+      Reached at 5.0 s, on time.
+      Held until 7.0 s.
+
+    Cue 3: Safety talk  ^^
+      Plan: hold still.
+      Starts at 7.0 s.
+      Reached at 7.0 s, on time.
+
+    Reached 3 of 3 cues.
+    Late for cue 1: Lights up
+
+    """
+  with_tool(() => {
+    expect run_quietly(ann_and_bo + cues) == CommandResult { exit_code: 1, stdout }
+  })
+}
+
+test "stills show the show's clock, and a wait or a hold adds no strip" with scenarios {
+  with_tool(() => {
+    stills = run_command("", input: "{duet}\ndue 86400\nhold 60").stdout
+    expect stills.count("╰") == 8 and stills.contains("Starts at 86391.6 s.\n\n    · ·   ━┳━")
+    expect stills.contains(
+      "86400.0 s  2 kPa\n  Reached at 86400.0 s, on time.\n  Held until 86460.0 s."
+    )
+  })
+}
+
 // Returns the pressures on a printed plan's line, in pascals, and checks the verb before each.
 fn read_plan(line: Str, start: Int) -> List<Int> {
   if line == "  Plan: hold still." { return [] }
@@ -242,6 +369,10 @@ test "a show that can't be read is refused before anything is printed" with scen
     expect run_command("", input: "") == refusal("the show needs a limit line")
     expect run_command("", input: "{duet}\ncue v Short")
       == refusal("line 5: a cue needs one mark for each diver above it")
+    expect run_command(
+      "--quiet",
+      input: "{ann_and_bo}cue ^v Solo\ndue 20\ncue v^ Reply\ncue ^^ Bow\ndue 20\n",
+    ) == refusal("line 8: a due time has to be later than every earlier one")
   })
 }
 

@@ -20,21 +20,29 @@ pub fn cast_list(show: Show) -> Text {
 // Returns the lines that announce the start or the end of a cue, or the end of its hold.
 pub fn commentary(show: Show, event: Event, tank: Tank) -> Text {
   match event {
-    :begins(cue, plan) => "{heading(show, cue)}  {plan_in_words(tank.pressure, plan)}\n"
+    :begins(cue, plan, start) => {
+      starts = if show.cues[cue].due is none { "" } else { "  Starts at {in_seconds(start)}.\n" }
+      "{heading(show, cue)}  {plan_in_words(tank.pressure, plan)}\n{starts}"
+    }
     :tick | :settles => ""
-    :ends(_, :reached) => "  Reached at {in_seconds(tank.ticks)}.\n"
+    :ends(cue, :reached) => {
+      verdict = if show.cues[cue].due is none { "" } else { ", on time" }
+      "  Reached at {in_seconds(tank.ticks)}{verdict}.\n"
+    }
+    :ends(_, :late(ticks)) =>
+      "  Reached at {in_seconds(tank.ticks)}, {seconds.exact(ticks)} s late.\n"
     :ends(_, :missed) => "  Missed: the tank shows {marks(show.divers, tank.sunk())}.\n"
     :ends(cue, :no_plan(reason)) => "{heading(show, cue)}  No plan: {explanation(show, reason)}.\n"
     :held => "  Held until {in_seconds(tank.ticks)}.\n"
   }
 }
 
-// Counts the cues that were reached, and names all the others.
+// Counts the cues that were reached, and names those that were late and all the others.
 pub fn summary(show: Show, outcomes: [Outcome]) -> Text {
   require outcomes.size == show.cues.size
   claim result.bytes == tally(outcomes) + roll_call(show.cues, outcomes, outcomes.size)
 
-  reached = outcomes.count(outcome => outcome is :reached)
+  reached = outcomes.count(outcome => outcome.counts_as_reached())
   noun = if outcomes.size == 1 { "cue" } else { "cues" }
   var text = "\nReached {reached} of {outcomes.size} {noun}.\n"
   for cue, outcome in outcomes {
@@ -42,6 +50,7 @@ pub fn summary(show: Show, outcomes: [Outcome]) -> Text {
 
     match outcome {
       :reached => {}
+      :late(_) => text.add("Late for cue {title(show, cue)}\n")
       :missed => text.add("Missed cue {title(show, cue)}\n")
       :no_plan(_) => text.add("No plan for cue {title(show, cue)}\n")
     }
@@ -51,17 +60,20 @@ pub fn summary(show: Show, outcomes: [Outcome]) -> Text {
 }
 
 spec fn tally(outcomes: [Outcome]) -> [u8] {
+  reached = outcomes.count(outcome => outcome is :reached | :late(_))
   plural = if outcomes.size == 1 { "" } else { "s" }
-  "\nReached {outcomes.count(outcome => outcome is :reached)} of {outcomes.size} cue{plural}.\n".bytes
+  "\nReached {reached} of {outcomes.size} cue{plural}.\n".bytes
 }
 
-// A line for each of the first `count` cues that wasn't reached, with its number and its name.
+// A line for each of the first `count` cues that was late or wasn't reached, with its number and
+// its name.
 spec fn roll_call(cues: [Cue], outcomes: [Outcome], count: Int) -> [u8] {
   require 0 <= count <= cues.size, cues.size == outcomes.size
 
   if count == 0 { return [] }
   roll_call(cues, outcomes, count - 1) + match outcomes[count - 1] {
     :reached => "".bytes
+    :late(_) => "Late for cue {count}: {cues[count - 1].name}\n".bytes
     :missed => "Missed cue {count}: {cues[count - 1].name}\n".bytes
     :no_plan(_) => "No plan for cue {count}: {cues[count - 1].name}\n".bytes
   }

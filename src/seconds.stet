@@ -18,6 +18,17 @@ pub fn in_seconds(ticks: Int) -> Text {
   "{tenths / 10}.{tenths % 10} s"
 }
 
+// Two decimal places are enough for any tick.
+pub fn exact(ticks: Int) -> Text {
+  hundredths = ticks * (100 / ticks_per_second)
+  "{hundredths / 100}.{(hundredths % 100).zero_pad(2)}"
+}
+
+test "an exact time always has two decimal places" {
+  expect exact(0) == "0.00" and exact(1) == "0.02" and exact(95) == "1.90"
+  expect exact(4_320_049) == "86400.98"
+}
+
 test "seconds are read exactly, or not at all" {
   expect parse("0") == 0 and parse("0.1") == 5 and parse("4.5") == 225
   expect parse("86400") == 4_320_000

@@ -18,6 +18,7 @@ pub type Cast = List<Diver> where it.size <= mask.capacity
 pub data Cue {
   name: Text,
   sunk: Mask,
+  due: Ticks? = none,   // when it should be reached, from the show's start
   hold: Ticks? = none,  // how long everything stays still once it's reached
 }
 
@@ -27,10 +28,11 @@ pub table Mistake | message: Str {
   not_utf8        | "the line isn't UTF-8"
   stray_break     | "a line has to end with LF or CR LF, and this one has another kind of break"
   control_char    | "the line has a control character"
-  unknown_line    | "a line begins with limit, diver, cue, hold or #"
+  unknown_line    | "a line begins with limit, diver, cue, due, hold or #"
   bad_limit       | "expected: limit KPA"
   bad_diver       | "expected: diver NAME sinks KPA rises KPA"
   bad_cue         | "expected: cue MARKS NAME, where each mark is ^ or v"
+  bad_due         | "expected: due SECONDS"
   bad_hold        | "expected: hold SECONDS"
   bad_seconds     | "a time is a number of seconds from 0 to 86400, with up to one decimal place"
   bad_pressure    | "a pressure is a number of kPa from 0 to 1000, with up to three decimal places"
@@ -41,6 +43,8 @@ pub table Mistake | message: Str {
   late_diver      | "the divers have to come before the cues"
   wrong_width     | "a cue needs one mark for each diver above it"
   no_cue_above    | "this line needs a cue above it"
+  second_due      | "the cue already has a due time"
+  due_too_soon    | "a due time has to be later than every earlier one"
   second_hold     | "the cue already has a hold"
   no_limit        | "the show needs a limit line"
   no_divers       | "the show needs a diver"
@@ -56,13 +60,18 @@ pub fn parse(source: [u8]) -> Show {
     draft.add_line(line) catch mistake { fail BadShow { line: number, mistake } }
   }
 
-  Draft { limit, divers, cues } = take draft
+  Draft { limit, divers, cues, .. } = take draft
   known_limit = limit else fail BadShow { line: none, mistake: :no_limit }
   if divers.is_empty() { fail BadShow { line: none, mistake: :no_divers } }
   Show { limit: known_limit, divers, cues }
 }
 
-type Draft { limit: Pressure? = none, divers: Cast = [], cues: List<Cue> = [] }
+type Draft {
+  limit: Pressure? = none,
+  divers: Cast = [],
+  cues: List<Cue> = [],
+  last_due: Ticks? = none,
+}
 
 fn Draft.add_line(edit self, line: [u8]) {
   text = line.utf8() else fail Mistake.not_utf8
@@ -87,6 +96,8 @@ fn Draft.add_line(edit self, line: [u8]) {
     ["diver", ..] => fail Mistake.bad_diver
     ["cue", marks, _, ..] => @add_cue(marks, words[2..].join(" "))
     ["cue", ..] => fail Mistake.bad_cue
+    ["due", time] => @set_due(parse_seconds(time))
+    ["due", ..] => fail Mistake.bad_due
     ["hold", length] => @set_hold(parse_seconds(length))
     ["hold", ..] => fail Mistake.bad_hold
     else => fail Mistake.unknown_line
@@ -126,6 +137,14 @@ fn Draft.add_cue(edit self, marks: Str, take name: Text) {
   if marks.bytes.any(mark => mark != '^' and mark != 'v') { fail Mistake.bad_cue }
   if marks.size != @divers.size { fail Mistake.wrong_width }
   @cues.push(Cue { name, sunk: mask.of(marks.bytes, mark => mark == 'v') })
+}
+
+fn Draft.set_due(edit self, due: Ticks) {
+  edit cue = @cues.last() else fail Mistake.no_cue_above
+  if cue.due is not none { fail Mistake.second_due }
+  if @last_due is some(earlier) and due <= earlier { fail Mistake.due_too_soon }
+  cue.due = due
+  @last_due = due
 }
 
 fn Draft.set_hold(edit self, hold: Ticks) {

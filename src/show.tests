@@ -30,6 +30,7 @@ test "each mistake is reported with its line" {
     ("cue ^x Odd", :bad_cue),
     ("cue ^ Short", :wrong_width),
     ("cue ^^^ Long", :wrong_width),
+    ("due 1", :no_cue_above),
     ("hold 1", :no_cue_above),
   ]
   (line, mistake) = each(cases)
@@ -37,10 +38,11 @@ test "each mistake is reported with its line" {
 }
 
 test "a cue's timing goes with the nearest cue above it" {
-  expect parse("{duet}cue ^v A\nhold 0\ncue ^v B\ncue ^v C\n\n# A rest.\nhold 4.5").cues == [
-    Cue { name: "A", sunk: 0b10, hold: 0 },
+  cues = "cue ^v A\nhold 0\ndue 0\ncue ^v B\ncue ^v C\ndue 0.1\n\n# A rest.\nhold 4.5"
+  expect parse(duet + cues).cues == [
+    Cue { name: "A", sunk: 0b10, due: 0, hold: 0 },
     Cue { name: "B", sunk: 0b10 },
-    Cue { name: "C", sunk: 0b10, hold: 225 },
+    Cue { name: "C", sunk: 0b10, due: 5, hold: 225 },
   ]
 }
 
@@ -51,9 +53,22 @@ test "each mistake in a cue's timing is reported with its line" {
     ("hold 1.25", :bad_seconds),
     ("hold 86400.1", :bad_seconds),
     ("hold 0", :second_hold),
+    ("due", :bad_due),
+    ("due -1", :bad_seconds),
+    ("due 30", :second_due),
   ]
   (line, mistake) = each(cases)
-  expect parse("{duet}cue ^v A\nhold 0\n{line}") fails BadShow { line: 6, mistake }
+  expect parse("{duet}cue ^v A\nhold 0\ndue 20\n{line}") fails BadShow { line: 7, mistake }
+}
+
+test "a due time has to be later than the last one, however far above that is" {
+  cues = "cue ^v A\ndue 5\ncue ^v B\ndue 20\ncue ^v C\ncue ^v D\n"
+  expect parse("{duet}{cues}due {each("0", "19.9", "20")}") fails BadShow {
+    line: 10,
+    mistake: :due_too_soon,
+  }
+
+  expect parse("{duet}{cues}due 20.1").cues[3].due == 1005
 }
 
 test "mistakes in the show as a whole" {
