@@ -21,6 +21,7 @@ pub fn Outcome.counts_as_reached(self) -> Bool { self is :reached | :late(_) }
 // The numbers are positions among the show's cues. A cue with no plan ends without beginning.
 pub type Event =
   | begins(cue: Size, plan: List<Pressure>, start: Int)
+  | waits(until: Int)  // The tank is about to stay as it is, with no event for each tick.
   | tick
   | settles  // A pressure change is over, and everything is still.
   | ends(cue: Size, outcome: Outcome)
@@ -110,7 +111,7 @@ fn attempt<E>(
     planner.plan(tank.pressure, tank.sunk(), wanted) else return :no_plan(obstacle_to(show, wanted))
   start = start_time(tank, plan, show.cues[cue])
   begin_cue(show, cue, plan, start, tank, watch)
-  tank.wait_until(start)
+  wait(edit tank, start, watch)
   outcome = play(edit tank, plan, wanted, watch)
   if outcome is :reached and show.cues[cue].due is some(due) and tank.ticks > due {
     return :late(tank.ticks - due)
@@ -164,8 +165,15 @@ fn end_cue<E>(show: Show, cue: Size, outcome: Outcome, tank: Tank, watch: fn(Eve
 fn hold<E>(edit tank: Tank, length: Ticks, watch: fn(Event, Tank) fails E) {
   proved require tank.is_at_rest()
 
-  tank.wait_until(tank.ticks + length)
+  wait(edit tank, tank.ticks + length, watch)
   watch(:held, tank)
+}
+
+fn wait<E>(edit tank: Tank, until: Int, watch: fn(Event, Tank) fails E) {
+  proved require tank.is_at_rest() and until >= tank.ticks
+
+  watch(:waits(until), tank)
+  tank.wait_until(until)
 }
 
 fn play<E>(

@@ -17,7 +17,7 @@ const wrap_off = "\u{1b}[?7l"
 const wrap_on = "\u{1b}[?7h"
 const clear_line = "\u{1b}[2K"
 
-// Each cue has its own Screen, so that its last frame stays in view.
+// Each cue has its own Screen, and so does its hold, so that the last frame stays in view.
 pub type Screen { columns: Int?, water_rows: picture.Rows, lines_drawn: Size = 0 }
 
 // The cursor can't go back over lines that have scrolled away, so a frame has to fit the terminal.

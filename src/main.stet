@@ -49,19 +49,32 @@ fn View.follow(edit self, event: Event, tank: Tank, add: fn([u8]) fails io.Error
   match edit self {
     :hidden => {}
     :stills(film) => match event {
-      :begins(_, _, _) | :ends(_, _) | :held => {}
+      :begins(_, _, _) | :waits(_) | :ends(_, _) | :held => {}
       :tick => film.record(tank)
       :settles => add(film.develop(tank))
     }
     :animated(screen) => match event {
       :begins(_, _, _) | :ends(_, _) => screen = Screen(Terminal.size(:output))
-      :tick => if live.is_frame_due(tank) {
-        add(screen.frame(tank))
-        _ = tasks.sleep(live.frame_time)
+      :waits(until) => {
+        var still = copy tank
+        while still.ticks < until {
+          still.wait_until(still.ticks + 1)
+          animate(edit screen, still, add)
+        }
+
+        if until > tank.ticks { add(screen.frame(still)) }
       }
+      :tick => animate(edit screen, tank, add)
       :settles => add(screen.frame(tank))
       :held => {}
     }
+  }
+}
+
+fn animate(edit screen: Screen, tank: Tank, add: fn([u8]) fails io.Error) {
+  if live.is_frame_due(tank) {
+    add(screen.frame(tank))
+    _ = tasks.sleep(live.frame_time)
   }
 }
 

@@ -1,6 +1,6 @@
 // These tests run the real main on a simulated machine.
 import extra/tui
-import server/scenarios { CommandResult, run_command, start_command }
+import server/scenarios { CommandResult, HostProcess, run_command, start_command }
 import ./model { Level, crowded_cast, distances, gentlest_plan, sunk_after }
 
 const duet = """
@@ -70,7 +70,10 @@ fn watch_live(diver_count: Size, columns: tui.Dimension, rows: tui.Dimension) ->
   process = start_command("--live", piped_input: source.bytes, has_terminal: true)
   process.resize(columns, rows)
   expect process.wait_for_exit(1m) == 0
+  text_on(process, columns, rows)
+}
 
+fn text_on(process: HostProcess, columns: tui.Dimension, rows: tui.Dimension) -> Text {
   var pane = tui.Pane.new(columns, rows, 1000)
   _ = pane.push(process.terminal_output().bytes)
   pane.resize(columns, 500)
@@ -295,6 +298,33 @@ test "stills show the show's clock, and a wait or a hold adds no strip" with sce
     expect stills.contains(
       "86400.0 s  2 kPa\n  Reached at 86400.0 s, on time.\n  Held until 86460.0 s."
     )
+  })
+}
+
+test "a live show plays its waits and holds in real time, with the clock running" with scenarios {
+  source = "{duet}\ndue 20\nhold 5\ncue ^v Again\nhold 0"
+  with_tool(() => {
+    process = start_command("--live", piped_input: source.bytes, has_terminal: true)
+    process.resize(80, 24)
+    _ = tasks.sleep(6.05s)
+    waiting = text_on(process, 80, 24)
+    expect waiting.contains("Starts at 11.6 s.\n\n    · ·   ━┳━\n  │~O~O~│")
+    expect waiting.trim_end().ends_with("  6.0 s  0 kPa")
+
+    _ = tasks.sleep(16s)
+    holding = text_on(process, 80, 24)
+    expect holding.contains(
+      "20.0 s  2 kPa\n  Reached at 20.0 s, on time.\n\n    * *   ━┳━\n  │~O~~~│"
+    )
+    expect holding.trim_end().ends_with("  22.0 s  2 kPa")
+
+    _ = tasks.sleep(2.8s)
+    expect not text_on(process, 80, 24).contains("Held until")
+    expect process.wait_for_exit(0.3s) == 0
+    shown = text_on(process, 80, 24)
+    expect shown.contains("25.0 s  2 kPa\n  Held until 25.0 s.\n")
+    expect shown.contains("25.0 s  2 kPa\n  Reached at 25.0 s.\n  Held until 25.0 s.\n")
+    expect shown.count("╰") == 3
   })
 }
 

@@ -24,7 +24,7 @@ pub fn commentary(show: Show, event: Event, tank: Tank) -> Text {
       starts = if show.cues[cue].due is none { "" } else { "  Starts at {in_seconds(start)}.\n" }
       "{heading(show, cue)}  {plan_in_words(tank.pressure, plan)}\n{starts}"
     }
-    :tick | :settles => ""
+    :waits(_) | :tick | :settles => ""
     :ends(cue, :reached) => {
       verdict = if show.cues[cue].due is none { "" } else { ", on time" }
       "  Reached at {in_seconds(tank.ticks)}{verdict}.\n"

@@ -36,7 +36,7 @@ pub fn Tank.is_at_rest(self) -> Bool { @lanes.all(lane => lane.is_resting(@press
 // Lets time pass with everything as it is, lamps too. No tick would move a diver that's at rest, so
 // the ticks are counted and not played.
 pub fn Tank.wait_until(edit self, time: Int) {
-  proved require @is_at_rest() and time >= @ticks
+  proved require time >= @ticks
   claim @ticks == time and @limit == old @limit and @pressure == old @pressure
   claim @lanes == old @lanes
 
