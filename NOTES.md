@@ -53,6 +53,7 @@ None.
   comment.
 - The first mistake in a show is reported with its line, and nothing is performed.
 - Stills fit in 80 columns for up to 35 divers. A wider tank is printed whole.
+- `--live` keeps to the real time since the show began. If it's held up, it hurries to catch up.
 - `--live` says "Reached at" as it happens, and plays the hold in a new picture below that line.
 - `--live` measures the terminal as each cue or hold begins. It draws a shallower tank in under 17
   rows, and needs at least 8. A tank that's too wide is cut off on the right, and its caption says so.

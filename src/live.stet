@@ -1,6 +1,5 @@
 // Animates the tank in a terminal, by drawing each frame over the one before.
 import ./picture
-import ./seconds
 import ./tank { Tank }
 
 const least_water_rows = 3
@@ -9,7 +8,6 @@ const other_rows = 5  // the lamps, the floor, the lanes' numbers, the caption a
 const margin = "  "
 
 const ticks_per_frame = 4
-pub const frame_time = 1s * ticks_per_frame / seconds.ticks_per_second
 
 // A wrapped line would throw off the count of lines to go back over, so wrapping is off while a
 // frame is drawn. It's turned on again in the same write, in case the show is interrupted.

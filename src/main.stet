@@ -9,6 +9,7 @@ import ./dance { Event }
 import ./film { Film }
 import ./live { Screen }
 import ./report
+import ./seconds
 import ./show { Show }
 import ./tank { Tank }
 import ./thresholds { can_reach }
@@ -34,12 +35,12 @@ const lost_output: u8 = 3
 fn read_source(file: cli.File?) -> List<u8> { io.reader_or_stdin(file?.path()).read_all() }
 
 // How the dance itself is shown, between each cue's plan and its outcome.
-type View = hidden | stills(Film) | animated(Screen)
+type View = hidden | stills(Film) | animated(Screen, began: MonotonicTime)
 
 fn View.new(options: Options, tonight: Show) -> View {
   if options.quiet { return :hidden }
   if options.live {
-    :animated(Screen(Terminal.size(:output)))
+    :animated(Screen(Terminal.size(:output)), Clock.monotonic())
   } else {
     :stills(Film(Tank(tonight.divers, tonight.limit)))
   }
@@ -53,29 +54,30 @@ fn View.follow(edit self, event: Event, tank: Tank, add: fn([u8]) fails io.Error
       :tick => film.record(tank)
       :settles => add(film.develop(tank))
     }
-    :animated(screen) => match event {
+    :animated(screen, began) => match event {
       :begins(_, _, _) | :ends(_, _) => screen = Screen(Terminal.size(:output))
       :waits(until) => {
         var still = copy tank
         while still.ticks < until {
           still.wait_until(still.ticks + 1)
-          animate(edit screen, still, add)
+          if live.is_frame_due(still) or still.ticks == until {
+            animate(edit screen, began, still, add)
+          }
         }
-
-        if until > tank.ticks { add(screen.frame(still)) }
       }
-      :tick => animate(edit screen, tank, add)
-      :settles => add(screen.frame(tank))
+      :tick => if live.is_frame_due(tank) { animate(edit screen, began, tank, add) }
+      :settles => animate(edit screen, began, tank, add)
       :held => {}
     }
   }
 }
 
-fn animate(edit screen: Screen, tank: Tank, add: fn([u8]) fails io.Error) {
-  if live.is_frame_due(tank) {
-    add(screen.frame(tank))
-    _ = tasks.sleep(live.frame_time)
-  }
+// Draws the tank when its time comes. That's counted from the show's start and not from the frame
+// before, or else small delays would add up, and the show would fall behind its music.
+fn animate(edit screen: Screen, began: MonotonicTime, tank: Tank, add: fn([u8]) fails io.Error) {
+  time_left = began + seconds.tick_time * tank.ticks - Clock.monotonic()
+  if time_left > 0s { _ = tasks.sleep(time_left) }
+  add(screen.frame(tank))
 }
 
 // Returns true if every cue was reached, and none was late.

@@ -328,6 +328,19 @@ test "a live show plays its waits and holds in real time, with the clock running
   })
 }
 
+test "a live show that has been held up still lands on its due time" with scenarios {
+  with_tool(() => {
+    start = Clock.monotonic()
+    process = start_command("--live", piped_input: "{duet}\ndue 20".bytes)
+    _ = tasks.sleep(2s)
+    process.signal(:stop)
+    _ = tasks.sleep(3s)
+    process.signal(:cont)
+    expect process.wait_for_exit(1m) == 0
+    expect 20s <= Clock.monotonic() - start <= 20.1s
+  })
+}
+
 // Returns the pressures on a printed plan's line, in pascals, and checks the verb before each.
 fn read_plan(line: Str, start: Int) -> List<Int> {
   if line == "  Plan: hold still." { return [] }

@@ -1,6 +1,7 @@
 // Times are whole ticks of the simulation. People read and write them in seconds.
 
 pub const ticks_per_second = 50
+pub const tick_time = 1s / ticks_per_second
 
 // A time or a length of time that a show gives, which is at most a day. The show may last longer.
 pub type Ticks = Int where 0 <= it <= 86_400 * ticks_per_second
