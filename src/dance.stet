@@ -21,7 +21,8 @@ pub fn Outcome.counts_as_reached(self) -> Bool { self is :reached | :late(_) }
 // The numbers are positions among the show's cues. A cue with no plan ends without beginning.
 pub type Event =
   | begins(cue: Size, plan: List<Pressure>, start: Int)
-  | waits(until: Int)  // The tank is about to stay as it is, with no event for each tick.
+  | waits(until: Int)      // The tank is about to stay as it is, with no event for each tick.
+  | moves(goal: Pressure)  // The piston is about to set off.
   | tick
   | settles  // A pressure change is over, and everything is still.
   | ends(cue: Size, outcome: Outcome)
@@ -226,6 +227,7 @@ fn make_change<E>(edit tank: Tank, goal: Pressure, wanted: Mask, watch: fn(Event
 
   claim before Tank.press_to(_, target) { target == goal and not Tank.press_to called }
 
+  if goal != tank.pressure { watch(:moves(goal), tank) }
   tank.press_to(goal, wanted, now => watch(:tick, now))
   watch(:settles, tank)
 }

@@ -1,14 +1,15 @@
-// divers [SHOW] [--quiet | --live]
+// divers [SHOW] [--quiet | --live | --schedule]
 //
 // Reads a show from the named file or standard input, and performs it.
 import cli
 import io
 import system
 import tasks
-import ./dance { Event }
+import ./dance { Event, Outcome }
 import ./film { Film }
 import ./live { Screen }
 import ./report
+import ./schedule
 import ./seconds
 import ./show { Show }
 import ./tank { Tank }
@@ -24,7 +25,10 @@ data Options {
   file: cli.File?,  // the limit, the divers and the cues (default: standard input)
   quiet: Bool,      // print the plans and outcomes, with no pictures
   live: Bool,       // animate the tank in real time, in place of printing stills
-} where not (quiet and live), "choose either --quiet or --live"
+  schedule: Bool,   // print only a table of the piston's moves, with their times
+}
+  where not (quiet and live), "choose either --quiet or --live",
+    not (schedule and (quiet or live)), "--schedule can't be used with --quiet or --live"
 
 Options is cli.Cli { file as "SHOW", quiet as "-q --quiet" }
 
@@ -50,7 +54,7 @@ fn View.follow(edit self, event: Event, tank: Tank, add: fn([u8]) fails io.Error
   match edit self {
     :hidden => {}
     :stills(film) => match event {
-      :begins(_, _, _) | :waits(_) | :ends(_, _) | :held => {}
+      :begins(_, _, _) | :waits(_) | :moves(_) | :ends(_, _) | :held => {}
       :tick => film.record(tank)
       :settles => add(film.develop(tank))
     }
@@ -67,7 +71,7 @@ fn View.follow(edit self, event: Event, tank: Tank, add: fn([u8]) fails io.Error
       }
       :tick => if live.is_frame_due(tank) { animate(edit screen, began, tank, add) }
       :settles => animate(edit screen, began, tank, add)
-      :held => {}
+      :moves(_) | :held => {}
     }
   }
 }
@@ -89,6 +93,11 @@ fn present(tonight: Show, options: Options, add: fn([u8]) fails io.Error) -> Boo
 
   claim if succeeds { report.summary returned _ }
 
+  outcomes = if options.schedule { tabulate(tonight, add) } else { narrate(tonight, options, add) }
+  outcomes.all(outcome => outcome is :reached)
+}
+
+fn narrate(tonight: Show, options: Options, add: fn([u8]) fails io.Error) -> List<Outcome> {
   add(report.cast_list(tonight))
   var view = View(options, tonight)
   outcomes = dance.perform(tonight, (event, tank) => {
@@ -97,7 +106,19 @@ fn present(tonight: Show, options: Options, add: fn([u8]) fails io.Error) -> Boo
   })
 
   add(report.summary(tonight, outcomes))
-  outcomes.all(outcome => outcome is :reached)
+  outcomes
+}
+
+fn tabulate(tonight: Show, add: fn([u8]) fails io.Error) -> List<Outcome> {
+  add(schedule.header)
+  var current: Size = 0
+  outcomes = dance.perform(tonight, (event, tank) => {
+    if event is :begins(cue, _, _) { current = cue }
+    if event is :moves(goal) { add(schedule.row(tank, goal, current)) }
+  })
+
+  for line in report.shortfalls(tonight, outcomes).lines() { io.print_error(line) }
+  outcomes
 }
 
 spec fn is_possible(tonight: Show) -> Bool {

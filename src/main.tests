@@ -341,6 +341,52 @@ test "a live show that has been held up still lands on its due time" with scenar
   })
 }
 
+const header = "start_s,end_s,from_kpa,to_kpa,cue\n"
+
+test "the schedule has a row for each pressure change" with scenarios {
+  stdout = """
+    start_s,end_s,from_kpa,to_kpa,cue
+    11.68,12.88,0,6,1
+    17.38,18.18,6,2,1
+    37.80,38.10,2,0.5,2
+    42.54,43.40,0.5,4.75,2
+    48.50,49.06,4.75,2,3
+
+    """
+  with_tool(() => {
+    scenarios.write_file("tonight.show", punctual_show)
+    expect run_command("--schedule tonight.show") == CommandResult { stdout }
+    expect run_command("--schedule duet").stdout == "{header}0.00,1.20,0,6,1\n5.70,6.50,6,2,1\n"
+    expect run_command("--schedule", input: "{ann_and_bo}cue ^^ Still")
+      == CommandResult { stdout: header }
+  })
+}
+
+test "beside a schedule, cues that are late or have no plan are named on standard error"
+    with scenarios {
+  stdout = """
+    start_s,end_s,from_kpa,to_kpa,cue
+    5.74,6.64,0,4.5,1
+    18.00,18.60,4.5,1.5,2
+    26.50,26.70,1.5,0.5,4
+
+    """
+  stderr = "Late for cue 2: Limpet alone\nNo plan for cue 3: Manta alone\n"
+  with_tool(() => {
+    expect run_command("--schedule", input: rushed_show)
+      == CommandResult { exit_code: 1, stdout, stderr }
+  })
+}
+
+test "a schedule can't be quiet or live" with scenarios {
+  with_tool(() => {
+    run = run_command("duet --schedule {each("--quiet", "-q", "--live")}")
+    expect run.exit_code == 2
+      and run.stdout == ""
+      and run.stderr.contains("--schedule can't be used")
+  })
+}
+
 // Returns the pressures on a printed plan's line, in pascals, and checks the verb before each.
 fn read_plan(line: Str, start: Int) -> List<Int> {
   if line == "  Plan: hold still." { return [] }
@@ -416,6 +462,8 @@ test "a show that can't be read is refused before anything is printed" with scen
       "--quiet",
       input: "{ann_and_bo}cue ^v Solo\ndue 20\ncue v^ Reply\ncue ^^ Bow\ndue 20\n",
     ) == refusal("line 8: a due time has to be later than every earlier one")
+    expect run_command("--schedule", input: "{ann_and_bo}cue ^v Solo\nhold 2\ndue 20\nhold 3\n")
+      == refusal("line 7: the cue already has a hold")
   })
 }
 

@@ -24,7 +24,7 @@ pub fn commentary(show: Show, event: Event, tank: Tank) -> Text {
       starts = if show.cues[cue].due is none { "" } else { "  Starts at {in_seconds(start)}.\n" }
       "{heading(show, cue)}  {plan_in_words(tank.pressure, plan)}\n{starts}"
     }
-    :waits(_) | :tick | :settles => ""
+    :waits(_) | :moves(_) | :tick | :settles => ""
     :ends(cue, :reached) => {
       verdict = if show.cues[cue].due is none { "" } else { ", on time" }
       "  Reached at {in_seconds(tank.ticks)}{verdict}.\n"
@@ -44,9 +44,17 @@ pub fn summary(show: Show, outcomes: [Outcome]) -> Text {
 
   reached = outcomes.count(outcome => outcome.counts_as_reached())
   noun = if outcomes.size == 1 { "cue" } else { "cues" }
-  var text = "\nReached {reached} of {outcomes.size} {noun}.\n"
+  "\nReached {reached} of {outcomes.size} {noun}.\n{shortfalls(show, outcomes)}"
+}
+
+// The summary's lines that name a cue.
+pub fn shortfalls(show: Show, outcomes: [Outcome]) -> Text {
+  require outcomes.size == show.cues.size
+  claim result.bytes == roll_call(show.cues, outcomes, outcomes.size)
+
+  var text = ""
   for cue, outcome in outcomes {
-    invariant text.bytes == tally(outcomes) + roll_call(show.cues, outcomes, cue)
+    invariant text.bytes == roll_call(show.cues, outcomes, cue)
 
     match outcome {
       :reached => {}

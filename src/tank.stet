@@ -33,6 +33,11 @@ pub fn Tank.sunk(self) -> Mask {
 
 pub fn Tank.is_at_rest(self) -> Bool { @lanes.all(lane => lane.is_resting(@pressure)) }
 
+// Returns the time at which the piston would get to `goal`, if it set off now.
+pub fn Tank.arrival_at(self, goal: Pressure) -> Int {
+  @ticks + (goal - @pressure).abs().ceil_div(pascals_per_tick)
+}
+
 // Lets time pass with everything as it is, lamps too. No tick would move a diver that's at rest, so
 // the ticks are counted and not played.
 pub fn Tank.wait_until(edit self, time: Int) {
