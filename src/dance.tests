@@ -57,3 +57,25 @@ test "every cue that can be reached is, and the tank holds still for the others"
 
   expect outcomes == ended and outcomes.size == cues.size
 }
+
+test "nothing moves in a wait or a hold, not even a lamp" {
+  divers = cast_of([(4000, 3000), (5500, 1000)])
+  cues = [
+    Cue { name: "Solo", sunk: 0b10, due: 1000, hold: 200 },
+    Cue { name: "Reply", sunk: 0b01, due: 2000, hold: 0 },
+  ]
+  var latest = Tank(divers, 10_000), pauses = List<(Int, Int)>()
+  outcomes = perform(Show { limit: 10_000, divers, cues }, (event, tank) => {
+    if event is :tick {
+      expect tank.ticks == latest.ticks + 1
+    } else {
+      expect tank.lanes == latest.lanes and tank.pressure == latest.pressure
+      if tank.ticks != latest.ticks { pauses.push((latest.ticks, tank.ticks)) }
+    }
+
+    latest = tank
+  })
+
+  expect outcomes == [:reached, :reached] and latest.ticks == 2000
+  expect pauses == [(0, 584), (1000, 1200), (1200, 1615)]
+}

@@ -1,7 +1,7 @@
 // These tests run the real main on a simulated machine.
 import extra/tui
 import server/scenarios { CommandResult, HostProcess, run_command, start_command }
-import ./model { Level, crowded_cast, distances, gentlest_plan, sunk_after }
+import ./model { Level, Routine, crowded_cast, distances, gentlest_plan, routines, sunk_after }
 
 const duet = """
   limit 10
@@ -450,6 +450,93 @@ test "the printed plans, the summary and the exit code are the model's" (
     expect parts[cues.size] == tally + unplanned.join("")
     expect run.stderr == "" and run.exit_code == if unplanned.is_empty() { 0 } else { 1 }
   })
+}
+
+// A cue's due time is drawn as tenths of a second to spare, so that many are a close call.
+type Slack = Int where -3 <= it <= 6
+data TimedCue { is_ann_down: Bool, is_bo_down: Bool, slack: Slack?, hold_tenths: u16? }
+
+fn in_tenths(ticks: Int) -> Text { (F64(ticks / 5) / 10.0).to_fixed(1) }
+
+fn in_hundredths(ticks: Int) -> Text { (F64(ticks) / 50.0).to_fixed(2) }
+
+test "the times in the report and the schedule are the model's, and timing changes no plan" (
+  ann: (Level, Level),
+  bo: (Level, Level),
+  drawn: List<TimedCue>,
+) with scenarios {
+  var cast = "limit 3\n"
+  for i, diver in crowded_cast([ann, bo], 260) {
+    cast.add(
+      "diver D{i} sinks {F64(diver.sinks_at) / 1000.0} rises {F64(diver.rises_at) / 1000.0}\n"
+    )
+  }
+
+  cues = drawn.first_items(8)
+  cue_lines = cues.map(cue => "cue {mark(cue.is_ann_down)}{mark(cue.is_bo_down)} Take\n")
+  untimed = cast + cue_lines.join("")
+
+  var source = cast, times = List<Text>(), rows: Text = header, named = "", now = 0, last_due = -5
+  for i, routine in routines(show.parse(untimed)) {
+    soonest = now + (routine?.ticks else 0)
+    due = cues[i].slack.map(slack => max((soonest / 5 + slack) * 5, last_due + 5))
+    hold = cues[i].hold_tenths.map(tenths => Int(tenths) * 5)
+    last_due = due else last_due
+    source.add(cue_lines[i])
+    if due is some(time) { source.add("due {in_tenths(time)}\n") }
+    if hold is some(length) { source.add("hold {in_tenths(length)}\n") }
+
+    Routine { ticks, moves } = routine else {
+      named.add("No plan for cue {i + 1}: Take\n")
+      continue
+    }
+
+    var verdict = ""
+    if due is some(time) {
+      while now + ticks < time { now += 1 }
+      times.push("  Starts at {in_tenths(now)} s.")
+      verdict = if soonest > time {
+        ", {in_hundredths(soonest - time)} s late"
+      } else {
+        ", on time"
+      }
+
+      if soonest > time { named.add("Late for cue {i + 1}: Take\n") }
+    }
+
+    for move in moves {
+      rows.add("{in_hundredths(now + move.start)},{in_hundredths(now + move.end)},")
+      rows.add("{F64(move.from) / 1000.0},{F64(move.to) / 1000.0},{i + 1}\n")
+    }
+
+    times.push("  Reached at {in_tenths(now + ticks)} s{verdict}.")
+    now += ticks + (hold else 0)
+    if hold is not none { times.push("  Held until {in_tenths(now)} s.") }
+  }
+
+  exit_code = if named.is_empty() { 0 } else { 1 }
+  with_tool(() => {
+    expect run_command("--schedule", input: source)
+      == CommandResult { exit_code, stdout: rows, stderr: named }
+    run = run_command("-q", input: source)
+    expect run.exit_code == exit_code and run.stdout.ends_with(".\n{named}")
+    expect run.stdout.lines().filter(is_about_time).join("\n") == times.join("\n")
+    expect without_times(run.stdout) == without_times(run_command("-q", input: untimed).stdout)
+  })
+}
+
+fn mark(is_down: Bool) -> Str {
+  if is_down { "v" } else { "^" }
+}
+
+fn is_about_time(line: Str) -> Bool {
+  ["  Starts at ", "  Reached at ", "  Held until "].any(words => line.starts_with(words))
+}
+
+fn without_times(printed: Str) -> Text {
+  printed.lines()
+    .filter(line => not is_about_time(line) and not line.starts_with("Late "))
+    .join("\n")
 }
 
 test "a show that can't be read is refused before anything is printed" with scenarios {

@@ -1,6 +1,7 @@
 // The spec's rules in the slow and obvious way, for the tests to compare the program with.
+import ./dance
 import ./mask { Mask }
-import ./show { Cast, Diver }
+import ./show { Cast, Diver, Show }
 
 pub fn cast_of(thresholds: [(Int, Int)]) -> Cast {
   thresholds.map(((sinks_at, rises_at)) => Diver { name: "{sinks_at}", sinks_at, rises_at })
@@ -115,4 +116,35 @@ pub fn gentlest_plan(
   }
 
   plan
+}
+
+// The times are in ticks from the start of the cue.
+pub data Move { start: Int, end: Int, from: Int, to: Int }
+pub data Routine { ticks: Int, moves: List<Move> }
+
+// Watches the pressure in each tick of a show that has no due times or holds, and returns what each
+// cue took, or none if it has no plan. A move is a run of ticks in which the pressure changes.
+pub fn routines(untimed: Show) -> List<Routine?> {
+  var found = List<Routine?>(), moves = List<Move>(), ticks = 0, pressure = 0
+  _ = dance.perform(untimed, (event, tank) => {
+    if event is :tick {
+      if tank.pressure != pressure {
+        if moves.last()?.end != ticks {
+          moves.push(Move { start: ticks, end: ticks, from: pressure, to: pressure })
+        }
+
+        moves[moves.size - 1].end += 1
+        moves[moves.size - 1].to = tank.pressure
+      }
+
+      (ticks, pressure) = (ticks + 1, tank.pressure)
+    }
+
+    if event is :ends(_, outcome) {
+      found.push(if outcome is :no_plan(_) { none } else { Routine { ticks, moves } })
+      (moves, ticks) = ([], 0)
+    }
+  })
+
+  found
 }
