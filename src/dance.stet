@@ -9,6 +9,7 @@ import ./settings { is_good_stop, keeps_off_edges }
 import ./show { Cue, Show }
 import ./tank { Tank }
 import ./thresholds { can_reach, can_rest, is_shortest, is_sunk_after }
+import ./timing { after_changes, duration, pose_of, settled }
 
 pub type Outcome =
   | reached  // If the cue has a due time, it was reached on time.
@@ -71,9 +72,9 @@ pub fn rehearse(show: Show) -> List<Outcome> {
 
 // A cue is reached if any pressures within the limit could reach it. Otherwise it has no plan.
 pub spec fn is_due(show: Show, cue: Int, outcome: Outcome) -> Bool {
-  Cue { sunk: wanted, .. } = show.cues.get(cue) else return false
+  Cue { sunk: wanted, due, .. } = show.cues.get(cue) else return false
   if can_reach(show.divers, show.limit, 0, wanted) {
-    outcome is :reached | :late(_)
+    outcome is :reached or (outcome is :late(_) and due is not none)
   } else {
     outcome is :no_plan(_)
   }
@@ -99,7 +100,19 @@ fn attempt<E>(
   }
 
   claim if succeeds and result is :no_plan(_) { identical(tank, old tank) }
-  claim before play(_, plan) { not play called and begin_cue(plan: plan) returned _ }
+
+  // The announced plan is played once, from the announced start. The trial can't touch this tank.
+  claim never uses play except [play_from, start_time]
+  claim before play_from(now, start, plan) {
+    identical(now, old tank)
+      and not play_from called
+      and begin_cue(plan: plan, start: start) returned _
+  }
+
+  // Only a cue that's on time has waited. Any other starts as soon as it can.
+  claim if succeeds and (result is :late(_) or show.cues[cue].due is none) {
+    every begin_cue(_, _, _, start) returned _ { start == old tank.ticks }
+  }
 
   // Every stroke of the piston has its lamps set for this cue.
   claim before Tank.press_to(_, _, lit_for) { lit_for == show.cues[cue].sunk }
@@ -112,8 +125,11 @@ fn attempt<E>(
     planner.plan(tank.pressure, tank.sunk(), wanted) else return :no_plan(obstacle_to(show, wanted))
   start = start_time(tank, plan, show.cues[cue])
   begin_cue(show, cue, plan, start, tank, watch)
-  wait(edit tank, start, watch)
-  outcome = play(edit tank, plan, wanted, watch)
+  outcome = play_from(edit tank, start, plan, wanted, watch)
+  prove holds_the_cast(tank, show)
+  prove shows(tank, wanted)
+  prove is_ready(tank, show)
+  prove if show.cues[cue].due is some(due) { tank.ticks >= due }
   if outcome is :reached and show.cues[cue].due is some(due) and tank.ticks > due {
     return :late(tank.ticks - due)
   }
@@ -124,6 +140,14 @@ fn attempt<E>(
 // Returns the start that has the cue reached at its due time, or else the soonest that there is.
 // Only the simulation can say how long a plan takes, so this tries it in a copy of the tank.
 fn start_time(tank: Tank, plan: [Pressure], cue: Cue) -> Int {
+  proved require tank.is_at_rest() and every goal in plan { goal <= tank.limit }
+  claim result
+    == if cue.due is some(due) {
+      max(due - duration(tank, plan, cue.sunk), tank.ticks)
+    } else {
+      tank.ticks
+    }
+
   due = cue.due else return tank.ticks
   var trial = copy tank
   _ = play(edit trial, plan, cue.sunk, (_, _) => {})
@@ -177,6 +201,27 @@ fn wait<E>(edit tank: Tank, until: Int, watch: fn(Event, Tank) fails E) {
   tank.wait_until(until)
 }
 
+fn play_from<E>(
+  edit tank: Tank,
+  start: Int,
+  plan: [Pressure],
+  wanted: Mask,
+  watch: fn(Event, Tank) fails E,
+) -> Outcome {
+  proved require tank.is_at_rest()
+    and start >= tank.ticks
+    and every goal in plan { goal <= tank.limit }
+  claim is_same_tank(tank, old tank)
+  claim if succeeds { has_played(tank, old tank, plan, wanted, result) }
+  claim if succeeds { tank.ticks == start + duration(old tank, plan, wanted) }
+  claim before play(now, played) {
+    not play called and played == plan and is_still_until(now, old tank, start)
+  }
+
+  wait(edit tank, start, watch)
+  play(edit tank, plan, wanted, watch)
+}
+
 fn play<E>(
   edit tank: Tank,
   plan: [Pressure],
@@ -185,11 +230,10 @@ fn play<E>(
 ) -> Outcome {
   proved require tank.is_at_rest() and every goal in plan { goal <= tank.limit }
   claim is_same_tank(tank, old tank)
+  claim if succeeds { has_played(tank, old tank, plan, wanted, result) }
   claim if succeeds {
-    tank.is_at_rest() and result == if shows(tank, wanted) { :reached } else { :missed }
+    tank.ticks == old tank.ticks + duration(old tank, plan, wanted)
   }
-
-  claim if succeeds { has_visited(tank, old tank, plan) }
 
   // The piston makes the plan's changes, in order, and no others.
   claim before make_change(_, goal) {
@@ -205,8 +249,12 @@ fn play<E>(
 
   // The lamps still have to show a cue that the divers are already in.
   if plan.is_empty() { make_change(edit tank, tank.pressure, wanted, watch) }
-  for goal in plan {
+  for done, goal in plan {
     invariant is_same_tank(tank, old tank) and tank.is_at_rest()
+    invariant if not plan.is_empty() {
+      pose_of(tank, old tank.ticks)
+        == after_changes(pose_of(old tank, old tank.ticks), plan[..done], wanted)
+    }
 
     make_change(edit tank, goal, wanted, watch)
   }
@@ -225,6 +273,10 @@ fn make_change<E>(edit tank: Tank, goal: Pressure, wanted: Mask, watch: fn(Event
     tank.pressure == goal and tank.is_at_rest() and has_visited(tank, old tank, [goal])
   }
 
+  claim if succeeds {
+    pose_of(tank, old tank.ticks) == settled(pose_of(old tank, old tank.ticks), goal, wanted)
+  }
+
   claim before Tank.press_to(_, target) { target == goal and not Tank.press_to called }
 
   if goal != tank.pressure { watch(:moves(goal), tank) }
@@ -234,12 +286,21 @@ fn make_change<E>(edit tank: Tank, goal: Pressure, wanted: Mask, watch: fn(Event
 
 // The outcome is true of the tank, or of the show's thresholds.
 spec fn is_judged(tank: Tank, show: Show, cue: Int, outcome: Outcome) -> Bool {
-  Cue { sunk: wanted, .. } = show.cues.get(cue) else return false
+  Cue { sunk: wanted, due, .. } = show.cues.get(cue) else return false
   match outcome {
-    :reached | :late(_) => shows(tank, wanted)
+    :reached => shows(tank, wanted) and (due is none or due == tank.ticks)
+    :late(ticks) =>
+      shows(tank, wanted) and ticks > 0 and due is some(time) and tank.ticks == time + ticks
     :missed => not shows(tank, wanted)
     :no_plan(reason) => obstacle.find(show.divers, show.limit, wanted) == reason
   }
+}
+
+// The plan has run its course, and the outcome is what the tank then shows.
+spec fn has_played(now: Tank, before: Tank, plan: [Int], wanted: Mask, outcome: Outcome) -> Bool {
+  now.is_at_rest()
+    and has_visited(now, before, plan)
+    and outcome == if shows(now, wanted) { :reached } else { :missed }
 }
 
 // The simulated divers have gone where their thresholds say that these pressures take them.
@@ -273,6 +334,11 @@ spec fn holds_the_cast(tank: Tank, show: Show) -> Bool {
   tank.limit == show.limit
     and tank.lanes.size == show.divers.size
     and every i, each_lane in tank.lanes { each_lane.diver == show.divers[i] }
+}
+
+// The clock has come to this time, and the piston, the divers and the lamps are just as they were.
+spec fn is_still_until(now: Tank, before: Tank, time: Int) -> Bool {
+  now.ticks == time and now.pressure == before.pressure and identical(now.lanes, before.lanes)
 }
 
 spec fn is_same_tank(now: Tank, before: Tank) -> Bool {

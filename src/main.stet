@@ -86,12 +86,11 @@ fn animate(edit screen: Screen, began: MonotonicTime, tank: Tank, add: fn([u8]) 
 
 // Returns true if every cue was reached, and none was late.
 fn present(tonight: Show, options: Options, add: fn([u8]) fails io.Error) -> Bool {
-  claim if succeeds { result == is_possible(tonight) }
-  claim before report.summary(shown, outcomes) {
-    shown == tonight and dance.are_due(tonight, outcomes)
-  }
-
-  claim if succeeds { report.summary returned _ }
+  claim if succeeds { result == (is_possible(tonight) and not was_any_cue_late()) }
+  claim before report.summary(shown, outcomes) { are_the_outcomes(tonight, shown, outcomes) }
+  claim before report.shortfalls(shown, outcomes) { are_the_outcomes(tonight, shown, outcomes) }
+  claim if succeeds { report.shortfalls returned _ }
+  claim if succeeds and not options.schedule { report.summary returned _ }
 
   outcomes = if options.schedule { tabulate(tonight, add) } else { narrate(tonight, options, add) }
   outcomes.all(outcome => outcome is :reached)
@@ -125,13 +124,32 @@ spec fn is_possible(tonight: Show) -> Bool {
   every cue in tonight.cues { can_reach(tonight.divers, tonight.limit, 0, cue.sunk) }
 }
 
+spec fn was_any_cue_late() -> Bool {
+  any dance.perform(_) returned outcomes {
+    any outcome in outcomes { outcome is :late(_) }
+  }
+}
+
+spec fn are_the_outcomes(tonight: Show, shown: Show, outcomes: [Outcome]) -> Bool {
+  shown == tonight
+    and dance.are_due(tonight, outcomes)
+    and any dance.perform(_) returned found { found == outcomes }
+}
+
 fn complain(exit_code: u8, message: Str) -> u8 {
   io.report(exit_code, "divers: {system.unquoted_line(message)}")
 }
 
 fn main() -> u8 {
   claim every show.parse(_) returned tonight {
-    result == if io.with_stdout failed _ { 3 } else if is_possible(tonight) { 0 } else { 1 }
+    result
+      == if io.with_stdout failed _ {
+        3
+      } else if is_possible(tonight) and not was_any_cue_late() {
+        0
+      } else {
+        1
+      }
   }
 
   claim every show.parse(_) failed _ { result == 2 }

@@ -4,8 +4,9 @@ import ./lane { Lane }
 import ./mask { Mask }
 import ./pressure { Pressure }
 import ./show { Cast }
+import ./timing { pose_of, settled }
 
-const pascals_per_tick = 100  // The piston's speed, which comes to 5 kPa a second.
+pub const pascals_per_tick = 100  // The piston's speed, which comes to 5 kPa a second.
 
 pub type Tank {
   pub readonly limit: Pressure,
@@ -43,7 +44,7 @@ pub fn Tank.arrival_at(self, goal: Pressure) -> Int {
 pub fn Tank.wait_until(edit self, time: Int) {
   proved require time >= @ticks
   claim @ticks == time and @limit == old @limit and @pressure == old @pressure
-  claim @lanes == old @lanes
+  claim identical(@lanes, old @lanes)
 
   @ticks = time
 }
@@ -70,7 +71,16 @@ pub fn Tank.press_to<E>(edit self, goal: Pressure, wanted: Mask, watch: fn(Tank)
     }
   }
 
+  // How long that takes doesn't depend on the clock or the watcher.
+  claim if succeeds {
+    pose_of(self, old @ticks) == settled(pose_of(old self, old @ticks), goal, wanted)
+  }
+
   while not @is_still(goal, wanted) {
+    invariant @ticks >= old @ticks
+    invariant settled(pose_of(self, old @ticks), goal, wanted)
+      == settled(pose_of(old self, old @ticks), goal, wanted)
+
     // The piston never overshoots, so no threshold is crossed that the goal doesn't cross.
     invariant min(old @pressure, goal) <= @pressure <= max(old @pressure, goal)
 
@@ -87,6 +97,7 @@ pub fn Tank.press_to<E>(edit self, goal: Pressure, wanted: Mask, watch: fn(Tank)
 
     spec before = self
     @step(goal, wanted)
+    prove pose_of(self, old @ticks) == timing.next(pose_of(before, old @ticks), goal, wanted)
     proof if before.pressure == goal {
       calms_down(before.lanes, @lanes, goal, goal >= old @pressure, wanted, @lanes.size)
     }
@@ -124,7 +135,7 @@ fn Tank.step(edit self, goal: Pressure, wanted: Mask) {
 }
 
 // A lane's tick all by itself, for the claim above to compare with.
-fn after_tick(take before: Lane, piston: Pressure, is_wanted_down: Bool) -> Lane {
+pub fn after_tick(take before: Lane, piston: Pressure, is_wanted_down: Bool) -> Lane {
   claim never panics
   claim every is_pressing: Bool {
     if before.keeps_up(piston, is_pressing) {
