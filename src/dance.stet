@@ -40,8 +40,32 @@ pub fn perform<E>(show: Show, watch: fn(Event, Tank) fails E) -> List<Outcome> {
     every end_cue(_, cue, outcome) returned _ { result.get(cue) == outcome }
   }
 
+  // It's judged at the moment that its dance is over, and no later.
+  claim before end_cue(_, _, _, now) { last attempt(then) returned _ and identical(now, then) }
+
   // The one tank lasts for the whole show, so no diver is put back in place between cues.
   claim Tank.new.calls.size <= 1
+
+  // Each cue finds the tank as the one before left it, just as that one's hold is over.
+  claim before attempt(now, _, cue) {
+    cue == end_cue.calls.size
+      and if cue == 0 {
+        now.ticks == 0
+      } else {
+        last end_cue(_, _, outcome, then) returned _
+          and is_still_until(now, then, then.ticks + hold_length(show, cue - 1, outcome))
+      }
+  }
+
+  // Nothing moves between two cues, and every hold is played, even the last.
+  claim never uses Tank.press_to except [attempt]
+  claim if succeeds {
+    after end_cue(_, cue, outcome, then) returned _ {
+      hold_length(show, cue, outcome) == 0 or any hold(now) returned _ {
+        is_still_until(now, then, then.ticks + hold_length(show, cue, outcome))
+      }
+    }
+  }
 
   planner = Planner(show.divers, show.limit)
   var tank = Tank(show.divers, show.limit), outcomes = List<Outcome>()
@@ -107,6 +131,10 @@ fn attempt<E>(
     identical(now, old tank)
       and not play_from called
       and begin_cue(plan: plan, start: start) returned _
+  }
+
+  claim if succeeds {
+    every play_from(then) returned _ { identical(tank, then) }
   }
 
   // Only a cue that's on time has waited. Any other starts as soon as it can.
@@ -189,6 +217,7 @@ fn end_cue<E>(show: Show, cue: Size, outcome: Outcome, tank: Tank, watch: fn(Eve
 
 fn hold<E>(edit tank: Tank, length: Ticks, watch: fn(Event, Tank) fails E) {
   proved require tank.is_at_rest()
+  claim if succeeds { is_still_until(tank, old tank, old tank.ticks + length) }
 
   wait(edit tank, tank.ticks + length, watch)
   watch(:held, tank)
@@ -307,6 +336,15 @@ spec fn has_played(now: Tank, before: Tank, plan: [Int], wanted: Mask, outcome: 
 spec fn has_visited(now: Tank, before: Tank, pressures: [Int]) -> Bool {
   now.lanes.size == before.lanes.size and every i, start in before.lanes {
     now.lanes[i].is_sunk() == is_sunk_after(start.diver, start.is_sunk(), pressures)
+  }
+}
+
+// Only a cue that was reached is held, whether or not it was late.
+spec fn hold_length(show: Show, cue: Int, outcome: Outcome) -> Int {
+  if outcome is :reached | :late(_) and show.cues.get(cue)?.hold is some(length) {
+    length
+  } else {
+    0
   }
 }
 
