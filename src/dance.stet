@@ -308,9 +308,23 @@ fn make_change<E>(edit tank: Tank, goal: Pressure, wanted: Mask, watch: fn(Event
 
   claim before Tank.press_to(_, target) { target == goal and not Tank.press_to called }
 
-  if goal != tank.pressure { watch(:moves(goal), tank) }
+  // A move is announced once, just as it begins, and only if the piston has somewhere to go.
+  claim before begin_move(target, now) {
+    target == goal and goal != now.pressure and identical(now, old tank) and not begin_move called
+  }
+
+  claim before Tank.press_to(now) {
+    identical(now, old tank) and (goal == now.pressure or begin_move returned _)
+  }
+
+  if goal != tank.pressure { begin_move(goal, tank, watch) }
   tank.press_to(goal, wanted, now => watch(:tick, now))
   watch(:settles, tank)
+}
+
+// Every move is announced here, and becomes a row of the schedule.
+fn begin_move<E>(goal: Pressure, tank: Tank, watch: fn(Event, Tank) fails E) {
+  watch(:moves(goal), tank)
 }
 
 // The outcome is true of the tank, or of the show's thresholds.

@@ -20,6 +20,10 @@ import ./lane
 claim never uses lane.Lane.swim except [tank.Tank.step]
 claim never uses tank.Tank.press_to except [dance.play]
 
+// The schedule has no moves but the piston's, and the piston makes no others.
+claim never uses dance.begin_move except [dance.make_change]
+claim never uses tank.Tank.step except [tank.Tank.press_to]
+
 // Choreographs a tank of bottle divers with one piston, and prints the dance.
 data Options {
   file: cli.File?,  // the limit, the divers and the cues (default: standard input)

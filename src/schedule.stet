@@ -7,6 +7,6 @@ pub const header = "start_s,end_s,from_kpa,to_kpa,cue\n"
 
 // The move that the piston of this tank is about to make, for the cue at this position.
 pub fn row(tank: Tank, goal: Pressure, cue: Size) -> Text {
-  (start, end) = (seconds.exact(tank.ticks), seconds.exact(tank.arrival_at(goal)))
+  (start, end) = (seconds.exact(tank.ticks), seconds.exact(tank.ticks + tank.travel_time(goal)))
   "{start},{end},{in_kpa(tank.pressure)},{in_kpa(goal)},{cue + 1}\n"
 }

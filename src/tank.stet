@@ -34,9 +34,11 @@ pub fn Tank.sunk(self) -> Mask {
 
 pub fn Tank.is_at_rest(self) -> Bool { @lanes.all(lane => lane.is_resting(@pressure)) }
 
-// Returns the time at which the piston would get to `goal`, if it set off now.
-pub fn Tank.arrival_at(self, goal: Pressure) -> Int {
-  @ticks + (goal - @pressure).abs().ceil_div(pascals_per_tick)
+// Returns how many ticks the piston would take to get to `goal`.
+pub fn Tank.travel_time(self, goal: Pressure) -> Int {
+  claim never panics
+
+  (goal - @pressure).abs().ceil_div(pascals_per_tick)
 }
 
 // Lets time pass with everything as it is, lamps too. No tick would move a diver that's at rest, so
@@ -71,6 +73,13 @@ pub fn Tank.press_to<E>(edit self, goal: Pressure, wanted: Mask, watch: fn(Tank)
     }
   }
 
+  // The piston is on its way in each tick of its travel time, and in none after.
+  claim if succeeds { @ticks - old @ticks >= (old self).travel_time(goal) }
+  claim before Tank.step(now, target) {
+    target == goal
+      and (now.pressure != goal) == (now.ticks - old @ticks < (old self).travel_time(goal))
+  }
+
   // How long that takes doesn't depend on the clock or the watcher.
   claim if succeeds {
     pose_of(self, old @ticks) == settled(pose_of(old self, old @ticks), goal, wanted)
@@ -78,6 +87,8 @@ pub fn Tank.press_to<E>(edit self, goal: Pressure, wanted: Mask, watch: fn(Tank)
 
   while not @is_still(goal, wanted) {
     invariant @ticks >= old @ticks
+    invariant (goal - @pressure).abs()
+      == max((goal - old @pressure).abs() - (@ticks - old @ticks) * pascals_per_tick, 0)
     invariant settled(pose_of(self, old @ticks), goal, wanted)
       == settled(pose_of(old self, old @ticks), goal, wanted)
 
@@ -120,6 +131,7 @@ fn Tank.step(edit self, goal: Pressure, wanted: Mask) {
   claim @limit == old @limit and @lanes.size == old @lanes.size
   claim min(old @pressure, goal) <= @pressure <= max(old @pressure, goal)
   claim @pressure != old @pressure or @pressure == goal
+  claim @ticks == old @ticks + 1
 
   // Every diver feels the same piston, and nothing else moves it.
   claim every i, before in old @lanes {
