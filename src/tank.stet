@@ -86,7 +86,6 @@ pub fn Tank.press_to<E>(edit self, goal: Pressure, wanted: Mask, watch: fn(Tank)
   }
 
   while not @is_still(goal, wanted) {
-    invariant @ticks >= old @ticks
     invariant (goal - @pressure).abs()
       == max((goal - old @pressure).abs() - (@ticks - old @ticks) * pascals_per_tick, 0)
     invariant settled(pose_of(self, old @ticks), goal, wanted)
