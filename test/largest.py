@@ -8,19 +8,30 @@ import subprocess
 rng = random.Random(1)
 
 
-def check(divers, limit, cue_count, options):
-    """Pressures are in pascals, and each diver is a pair (sinks at, rises at)."""
-    cues = ["".join(rng.choice("^v") for _ in divers) for _ in range(cue_count)]
-    lines = [f"limit {limit / 1000}"]
-    lines += [f"diver d{i} sinks {s / 1000} rises {r / 1000}" for i, (s, r) in enumerate(divers)]
-    lines += [f"cue {marks} Random" for marks in cues]
-    output = subprocess.run(
+def run(lines, options):
+    return subprocess.run(
         [os.environ["PROGRAM"], *options],
         input="\n".join(lines),
         stdout=subprocess.PIPE,
         encoding="utf-8",
         check=True,
     ).stdout
+
+
+def cast_lines(divers, limit):
+    """Pressures are in pascals, and each diver is a pair (sinks at, rises at)."""
+    lines = [f"diver d{i} sinks {s / 1000} rises {r / 1000}" for i, (s, r) in enumerate(divers)]
+    return [f"limit {limit / 1000}", *lines]
+
+
+def random_marks(divers):
+    return "".join(rng.choice("^v") for _ in divers)
+
+
+def check(divers, limit, cue_count, options):
+    cues = [random_marks(divers) for _ in range(cue_count)]
+    lines = cast_lines(divers, limit) + [f"cue {marks} Random" for marks in cues]
+    output = run(lines, options)
 
     plans = re.findall(r"^  Plan: (.*)$", output, re.MULTILINE)
     assert len(plans) == cue_count
@@ -39,8 +50,32 @@ def check(divers, limit, cue_count, options):
     assert output.endswith(f"Reached {cue_count} of {cue_count} cues.\n")
 
 
+def check_timing(divers, limit):
+    """A cue is due every hour for a day, and then a thousand more are each held for a day."""
+    lines = cast_lines(divers, limit)
+    for hour in range(1, 25):
+        marks = random_marks(divers)
+        lines += [f"cue {marks} Chime", f"due {hour * 3600}", "hold 600"]
+    lines += [f"cue {marks} Rest", "hold 86400"] * 1000
+
+    output = run(lines, [])
+    on_time = re.findall(r"Reached at (\d+)\.0 s, on time", output)
+    assert on_time == [str(hour * 3600) for hour in range(1, 25)]
+    assert output.endswith(f"Held until {1001 * 86400 + 600}.0 s.\n\nReached 1024 of 1024 cues.\n")
+
+    rows = [row.split(",") for row in run(lines, ["--schedule"]).splitlines()[1:]]
+    assert [row[3] for row in rows] == re.findall(r"(?:press|ease) to (\d+(?:\.\d+)?)", output)
+    for start, end, _, _, cue in rows:
+        hold_ends = 0 if cue == "1" else (int(cue) - 1) * 3600 + 600
+        assert hold_ends <= float(start) < float(end) <= int(cue) * 3600
+
+
 # A long show, in which all 2^64 arrangements can be reached.
-check([(10_000 + 100 * i, 9000 - 100 * i) for i in range(64)], 20_000, 1000, ["--quiet"])
+nested = [(10_000 + 100 * i, 9000 - 100 * i) for i in range(64)]
+check(nested, 20_000, 1000, ["--quiet"])
 
 # The highest pressures and the deepest lanes, with thresholds a pascal apart.
 check([(999_937 + i, 63 - i) for i in range(64)], 1_000_000, 10, [])
+
+# The longest waits and holds. If their ticks were played, this would take hours.
+check_timing(nested, 20_000)
