@@ -7,9 +7,10 @@ want. It finds the fewest pressure changes for each, plays them in a fixed-point
 prints the dance.
 
     stet build
-    tmp/main shows/harbour.show            # a strip of stills for each pressure change
-    tmp/main --live shows/harbour.show     # animated in the terminal, for two minutes
-    tmp/main --quiet shows/tangle.show     # only plans and outcomes; two of its cues have no plan
+    tmp/main shows/harbour.show              # a strip of stills for each pressure change
+    tmp/main --live shows/harbour.show       # animated in the terminal, for two minutes
+    tmp/main --quiet shows/tangle.show       # only plans and outcomes; two of its cues have no plan
+    tmp/main --schedule shows/harbour.show   # only the piston's moves, with their times
 
 ```text
 Cue 1: Ebb  vv^^^
@@ -31,8 +32,8 @@ Cue 1: Ebb  vv^^^
 `O` is a diver with a full bubble, `o` one that's squeezed enough to sink, and `:` its wake. The lamp
 above each diver fades up (`·`, `+`, `*`) while the diver is where the cue wants it.
 
-It exits with 0 if every cue was reached, 1 if one wasn't, 2 for a bad show or command line, and 3 if
-output was lost.
+It exits with 0 if every cue was reached and none was late, 1 if not, 2 for a bad show or command
+line, and 3 if output was lost.
 
 ## Writing a show
 The show comes from the named file, or else standard input.
@@ -53,15 +54,50 @@ cue v^ Ann's reply
 A diver sinks at its first pressure or above, and rises at its second or below. Every arrangement is
 possible if the pairs nest like these two, one inside the next, and the limit lets them all sink.
 
+## Timing a show
+Two more lines apply to the nearest cue above them, in either order. Both take seconds from 0 to
+86400, with up to one decimal place.
+
+```text
+cue ^v Bo's solo
+# Reach it 20 seconds from the show's start. Each due time has to be later than those above it.
+due 20
+# Then keep everything still for this long.
+hold 4.5
+```
+
+```text
+Cue 1: Bo's solo  ^v
+  Plan: press to 6, ease to 2.
+  Starts at 11.6 s.
+  Reached at 20.0 s, on time.
+  Held until 24.5 s.
+```
+
+The tank waits as it is, so that the cue is reached on the very tick. If there isn't time, the cue
+starts as soon as it can, and the report says how late it was. Waits and holds take real time only
+with `--live`.
+
+`--schedule` prints a row for each pressure change, with the times when the piston starts and stops
+moving. Cues that are late or have no plan are named on standard error.
+
+```text
+start_s,end_s,from_kpa,to_kpa,cue
+11.68,12.88,0,6,1
+17.38,18.18,6,2,1
+```
+
 ## How it works
 - **The search** (src/planner.stet) is breadth first over bit masks. It runs backward from the cue, so
   it never has to list all the arrangements. src/settings.stet chooses the piston's stops.
 - **The simulation** (src/lane.stet, src/tank.stet) follows Boyle's law at 50 ticks a second, in
   integers. It shares no tables with the search, and it alone decides whether a cue was reached.
+- **The timing** (src/dance.stet) tries a due cue's plan in a copy of the tank, to see how long it takes.
 - **The longer proofs** are in src/proofs/.
 
 A thousand random cues for 64 divers take about 3 seconds, or 7 with pictures, in under 20 MB. That's
-with thresholds of up to 16 kPa. Every tick is simulated, so the deepest lanes take 30 times as long.
+with thresholds of up to 16 kPa. Every tick of a dance is simulated, so the deepest lanes take 30
+times as long. A cue with a due time is simulated twice. A wait or a hold costs nothing, however long.
 
 ## What's proved
 These hold for every show, of up to 64 divers and 1,000 kPa. "Could reach" always means by the
@@ -88,10 +124,21 @@ those definitions.
 - A cue's outcome is "reached" only if each diver is at rest in its requested place in the simulation.
 - Every cue that could be reached is reached, whatever cues came before it. None is ever missed.
 - Every other cue's outcome is "no plan". There's always a reason to give, and it's true.
-- The summary counts the cues that were reached, and has a line with the number and name of each
-  other one. Printing that text is only tested.
+- The summary counts the cues that were reached, late or not. It has a line with the number and name
+  of each one that was late or wasn't reached. Printing that text is only tested.
 - Once a show has been read, and unless output is lost, the exit code is 0 if all of its cues could
-  be reached, and 1 if not.
+  be reached and none was late, and 1 if not.
+
+**The timing,** by the simulation's clock
+- A cue with a due time and a plan is either reached at exactly that tick, or is late. If it's late,
+  it started as soon as it could, and its lateness is exact. A cue with no due time starts as soon as
+  it can too, and is never late.
+- Every reached cue's hold lasts in full. The piston, the divers and the lamps stay as they are during
+  a hold or a wait.
+- A cue with no plan takes no time.
+- Each move of the piston is announced once, as it begins, and no other move is. The piston is moving
+  in every tick of the time that's worked out for it, and then stops. Making each announcement into a
+  row of the schedule is only tested.
 
 **Where the proofs stop.** They begin with a show that has been read. Of the reading, all that's
 proved is that a cue's marks are taken for the right lanes. They're also about runs that don't panic.
@@ -104,7 +151,9 @@ are checked at run time.
   search for up to seven divers.
 - A dive takes as long as a floating-point model says, the piston keeps to its speed, and the lamps
   fade at theirs.
-- Reading a show, drawing the tank, and putting each cue's plan and outcome into words. Generated
-  shows go through the whole tool, and what it prints is compared with a plain model.
+- Reading a show, drawing the tank, and putting each cue's plan, times and outcome into words.
+  Generated shows go through the whole tool, and what it prints is compared with a plain model.
+- Timing changes no plan, and `--live` keeps to real time.
 
-The plain model is in src/model.tests. Plans are also replayed for 64 divers, by test/largest.py.
+The plain model is in src/model.tests. test/largest.py also replays plans for 64 divers, and times a
+show that lasts a thousand days.
