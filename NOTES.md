@@ -1,7 +1,11 @@
 # Notes
 
 ## Open questions
-None.
+- What should `round` do when the nearest multiple is over the tank's limit, or is across a diver's
+  threshold and would spoil the cue? The ticket rounds every stop, but rules 1 and 6 outrank it. For
+  now such a stop goes to the multiple on its other side, or stays unrounded if that won't do either.
+  So a schedule can have a pressure that's between the regulator's steps, and nothing points it out.
+  Would you rather have a warning, or have the show refused?
 
 ## Rules that must always hold
 1. The pressure never goes over the tank's limit, not even for one tick.
@@ -16,6 +20,9 @@ None.
    if it started as soon as it could and was reached after that time.
 8. Every reached cue's hold lasts in full, and nothing moves during it.
 9. The schedule has every move of the piston, at the time that the dance makes it, and no others.
+10. The plans, the pictures and the schedule show the pressures that the simulated piston really goes
+    to.
+11. A show with no `round` line, or with `round 0.001`, has none of its stops changed.
 
 ## Other rules that a user would notice
 - A cue places every diver. There's no "anywhere" mark, and no limit on cues.
@@ -25,6 +32,12 @@ None.
   most 0.5 kPa past the highest diver's. It stops right on one only if no pressure off them would
   leave the divers in the same places. Halfway is rounded down to a whole pascal.
 - Where several of those stops would do for a step of a shortest plan, the piston takes the nearest.
+- With `round`, a whole plan is worked out by those rules first. Then each stop goes to the nearest
+  multiple, or the lower of two that are as near. That may be right on a threshold, or past one.
+- Only if that plan would break rule 1 or 6, its stops are rounded one at a time, from the last to the
+  first. Each takes the nearest multiple if the plan still keeps those rules, or else the multiple on
+  its other side, or else stays as it was. So rounding never costs a cue or adds a change.
+- A show may have one `round` line, anywhere, from 0.001 to 1000. It may be more than the limit.
 - The piston moves at 5 kPa a second, and waits for the divers and lamps to be still before it moves
   again. Times count from the start of the show.
 - A lane is as deep as the gap between its diver's thresholds, about 10 cm for each kPa. Pictures draw
