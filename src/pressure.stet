@@ -5,6 +5,9 @@ pub const highest = 1_000_000
 
 pub type Pressure = Int where 0 <= it <= highest
 
+// The gap between the pressures that a regulator can be set to.
+pub type Step = Int where 1 <= it <= highest
+
 type Kilopascals = Decimal(3)
 
 // Returns none unless the text is a number of kilopascals that makes a Pressure, with no rounding.
