@@ -4,6 +4,7 @@ import ./mask { Mask }
 import ./obstacle { Obstacle, is_clear }
 import ./planner { Planner }
 import ./pressure { Pressure }
+import ./rounding
 import ./seconds { Ticks }
 import ./settings { is_good_stop, keeps_off_edges }
 import ./show { Cue, Show }
@@ -149,8 +150,9 @@ fn attempt<E>(
   proof obstacle.only_obstacles_matter(show.divers, show.limit, 0, wanted)
   proof obstacle.only_obstacles_matter(show.divers, show.limit, tank.sunk(), wanted)
   prove can_rest(show.divers, tank.sunk(), tank.pressure)
-  plan =
+  unrounded =
     planner.plan(tank.pressure, tank.sunk(), wanted) else return :no_plan(obstacle_to(show, wanted))
+  plan = rounding.round(unrounded, show.step, show.divers, show.limit, tank.sunk(), wanted)
   start = start_time(tank, plan, show.cues[cue])
   begin_cue(show, cue, plan, start, tank, watch)
   outcome = play_from(edit tank, start, plan, wanted, watch)

@@ -1,7 +1,7 @@
 // A show is the tank's limit, the divers and the cues. This module reads one from its text.
 import unicode
 import ./mask { Mask }
-import ./pressure { Pressure }
+import ./pressure { Pressure, Step }
 import ./seconds { Ticks }
 
 pub data Diver { name: Text, sinks_at: Pressure, rises_at: Pressure } where rises_at < sinks_at
@@ -22,21 +22,29 @@ pub data Cue {
   hold: Ticks? = none,  // how long everything stays still once it's reached
 }
 
-pub data Show { limit: Pressure, divers: Cast, cues: List<Cue> }
+pub data Show {
+  limit: Pressure,
+  divers: Cast,
+  cues: List<Cue>,
+  step: Step = 1,  // The stops are rounded to multiples of this. A pascal changes none of them.
+}
 
 pub table Mistake | message: Str {
   not_utf8        | "the line isn't UTF-8"
   stray_break     | "a line has to end with LF or CR LF, and this one has another kind of break"
   control_char    | "the line has a control character"
-  unknown_line    | "a line begins with limit, diver, cue, due, hold or #"
+  unknown_line    | "a line begins with limit, round, diver, cue, due, hold or #"
   bad_limit       | "expected: limit KPA"
+  bad_round       | "expected: round KPA"
   bad_diver       | "expected: diver NAME sinks KPA rises KPA"
   bad_cue         | "expected: cue MARKS NAME, where each mark is ^ or v"
   bad_due         | "expected: due SECONDS"
   bad_hold        | "expected: hold SECONDS"
   bad_seconds     | "a time is a number of seconds from 0 to 86400, with up to one decimal place"
   bad_pressure    | "a pressure is a number of kPa from 0 to 1000, with up to three decimal places"
+  bad_step        | "a step is a number of kPa from 0.001 to 1000, with up to three decimal places"
   second_limit    | "the tank already has a limit"
+  second_round    | "the show already has a round line"
   rises_too_high  | "a diver has to rise at a lower pressure than it sinks at"
   same_name       | "another diver has that name"
   too_many_divers | "the tank holds at most 64 divers"
@@ -60,14 +68,15 @@ pub fn parse(source: [u8]) -> Show {
     draft.add_line(line) catch mistake { fail BadShow { line: number, mistake } }
   }
 
-  Draft { limit, divers, cues, .. } = take draft
+  Draft { limit, step, divers, cues, .. } = take draft
   known_limit = limit else fail BadShow { line: none, mistake: :no_limit }
   if divers.is_empty() { fail BadShow { line: none, mistake: :no_divers } }
-  Show { limit: known_limit, divers, cues }
+  Show { limit: known_limit, divers, cues, step: step else 1 }
 }
 
 type Draft {
   limit: Pressure? = none,
+  step: Step? = none,
   divers: Cast = [],
   cues: List<Cue> = [],
   last_due: Ticks? = none,
@@ -91,6 +100,8 @@ fn Draft.add_line(edit self, line: [u8]) {
   match words {
     ["limit", limit] => @set_limit(parse_pressure(limit))
     ["limit", ..] => fail Mistake.bad_limit
+    ["round", step] => @set_step(parse_step(step))
+    ["round", ..] => fail Mistake.bad_round
     ["diver", name, "sinks", sinks, "rises", rises] =>
       @add_diver(name, parse_pressure(sinks), parse_pressure(rises))
     ["diver", ..] => fail Mistake.bad_diver
@@ -108,11 +119,21 @@ fn is_line_break(c: Char) -> Bool { c is '\n'..='\r' | '\u{85}' | '\u{2028}' | '
 
 fn parse_pressure(text: Str) -> Pressure { pressure.parse(text) else fail Mistake.bad_pressure }
 
+fn parse_step(text: Str) -> Step {
+  pascals = pressure.parse(text) else fail Mistake.bad_step
+  Step.of(pascals) else fail Mistake.bad_step
+}
+
 fn parse_seconds(text: Str) -> Ticks { seconds.parse(text) else fail Mistake.bad_seconds }
 
 fn Draft.set_limit(edit self, limit: Pressure) {
   if @limit is not none { fail Mistake.second_limit }
   @limit = limit
+}
+
+fn Draft.set_step(edit self, step: Step) {
+  if @step is not none { fail Mistake.second_round }
+  @step = step
 }
 
 fn Draft.add_diver(edit self, name: Str, sinks_at: Pressure, rises_at: Pressure) {

@@ -22,6 +22,13 @@ test "each mistake is reported with its line" {
     ("# A note\rcue ^v One", :stray_break),
     ("limit", :bad_limit),
     ("limit 9", :second_limit),
+    ("round", :bad_round),
+    ("round 0.5 kPa", :bad_round),
+    ("round 0", :bad_step),
+    ("round -0.5", :bad_step),
+    ("round 0.0005", :bad_step),
+    ("round 1000.001", :bad_step),
+    ("round half", :bad_step),
     ("diver Cy rises 1 sinks 2", :bad_diver),
     ("diver Cy sinks 2 rises -1", :bad_pressure),
     ("diver Cy sinks 2 rises 2", :rises_too_high),
@@ -35,6 +42,19 @@ test "each mistake is reported with its line" {
   ]
   (line, mistake) = each(cases)
   expect parse(duet + line) fails BadShow { line: 4, mistake }
+}
+
+test "a round line may be anywhere, and changes nothing else in the show" {
+  lines = "{duet}cue ^v A\ndue 20\nhold 1".lines()
+  at = each(0..=6)
+  (kpa, step) = each(("0.001", 1), ("0.50", 500), ("1000", 1_000_000))
+  source = "{lines[..at].join("\n")}\nround {kpa}\n{lines[at..].join("\n")}"
+  expect parse(source) == Show { ..parse(lines.join("\n")), step }
+}
+
+test "a second round line is a mistake, even if the first changes nothing" {
+  source = "round {each("0.001", "0.5")}\n{duet}round 0.5"
+  expect parse(source) fails BadShow { line: 5, mistake: :second_round }
 }
 
 test "a cue's timing goes with the nearest cue above it" {
