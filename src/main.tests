@@ -1,7 +1,10 @@
 // These tests run the real main on a simulated machine.
+import random
 import extra/tui
 import server/scenarios { CommandResult, HostProcess, run_command, start_command }
-import ./model { Level, Routine, crowded_cast, distances, gentlest_plan, routines, sunk_after }
+import ./model {
+  Level, Routine, crowded_cast, distances, gentlest_plan, rounded_plan, routines, sunk_after,
+}
 
 const duet = """
   limit 10
@@ -591,14 +594,18 @@ test "a step of 0 and a second round line are refused" with scenarios {
   })
 }
 
+fn read_pressure(kpa: Str) -> Int {
+  ((kpa.to_float() else panic("not a pressure")) * 1000.0).round().to_int()
+    else panic("not a pressure")
+}
+
 // Returns the pressures on a printed plan's line, in pascals, and checks the verb before each.
 fn read_plan(line: Str, start: Int) -> List<Int> {
   if line == "  Plan: hold still." { return [] }
   var plan = List<Int>()
   for change in line.trim_prefix("  Plan: ").trim_suffix(".").split_text(", ") {
     (verb, some(kpa)) = change.cut_text(" to ") else panic("not a plan")
-    goal = ((kpa.to_float() else panic("not a pressure")) * 1000.0).round().to_int()
-      else panic("not a pressure")
+    goal = read_pressure(kpa)
     expect verb == if goal > (plan.last() else start) { "press" } else { "ease" }
     plan.push(goal)
   }
@@ -606,12 +613,15 @@ fn read_plan(line: Str, start: Int) -> List<Int> {
   plan
 }
 
+type FineStep = Int where 1 <= it <= 13
+
 // The proofs begin with a Show and end with values. This goes from the text to the text.
 test "the printed plans, the summary and the exit code are the model's" (
   levels: List<(Level, Level)>,
   first: (Level, Level),
   limit: Level,
   arrangements: List<u8>,
+  rounding: FineStep?,
 ) with scenarios {
   var cast_levels: List<(Level, Level)> = [first]
   cast_levels.extend(levels)
@@ -629,21 +639,31 @@ test "the printed plans, the summary and the exit code are the model's" (
     source.add("cue {marks.join("")} Take {i}\n")
   }
 
+  if rounding is some(step) { source.add("round 0.{step.zero_pad(3)}\n") }
+
   with_tool(() => {
     run = run_command("-q", input: source)
     paragraphs = run.stdout.split_text("\n\n").list()
     parts = paragraphs[2..]  // These follow the limit and the list of divers.
     expect parts.size == cues.size + 1
-    var sunk: u64 = 0, pressure = 0, unplanned = List<Text>()
+    var sunk: u64 = 0, pressure = 0, unrounded_pressure = 0, unplanned = List<Text>()
     for i, wanted in cues {
       lines = parts[i].lines()
       expect lines[0].starts_with("Cue {i + 1}: Take {i}  ")
       if distances(divers, limit, sunk).get(wanted) is some(fewest) {
         plan = read_plan(lines[1], pressure)
         expect plan.size == fewest and plan.all(goal => 0 <= goal <= limit)
-        expect plan == gentlest_plan(divers, limit, pressure, sunk, wanted)
+        unrounded = gentlest_plan(divers, limit, unrounded_pressure, sunk, wanted)
+        expect plan
+          == if rounding is some(step) {
+            rounded_plan(divers, limit, step, sunk, unrounded)
+          } else {
+            unrounded
+          }
+
         expect sunk_after(divers, sunk, plan) == wanted and lines[2].starts_with("  Reached at ")
         (sunk, pressure) = (wanted, plan.last() else pressure)
+        unrounded_pressure = unrounded.last() else unrounded_pressure
       } else {
         expect lines.size == 2 and lines[1].starts_with("  No plan: ")
         unplanned.push("No plan for cue {i + 1}: Take {i}\n")
@@ -668,8 +688,10 @@ test "the times in the report and the schedule are the model's, and timing chang
   ann: (Level, Level),
   bo: (Level, Level),
   drawn: List<TimedCue>,
+  rounding: FineStep?,
 ) with scenarios {
   var cast = "limit 3\n"
+  if rounding is some(step) { cast.add("round {F64(step * 70) / 1000.0}\n") }
   for i, diver in crowded_cast([ann, bo], 260) {
     cast.add(
       "diver D{i} sinks {F64(diver.sinks_at) / 1000.0} rises {F64(diver.rises_at) / 1000.0}\n"
@@ -726,6 +748,42 @@ test "the times in the report and the schedule are the model's, and timing chang
     expect run.exit_code == exit_code and run.stdout.ends_with(".\n{named}")
     expect run.stdout.lines().filter(is_about_time).join("\n") == times.join("\n")
     expect without_times(run.stdout) == without_times(run_command("-q", input: untimed).stdout)
+  })
+}
+
+test "the plans, the stills and the schedule have the pressures that the piston stops at" (
+  seed: u64,
+) with scenarios {
+  var rng = random.new(seed)
+  var source = "limit 3.{rng.below(1000)}\nround {F64(1 + rng.below(1200)) / 1000.0}\n"
+  for i in 0..3 {
+    source.add("diver D{i} sinks 2.{rng.below(100)} rises 0.{rng.below(100)}\n")
+  }
+
+  for _ in 0..5 {
+    source.add("cue {List.filled_by(3, _ => mark(rng.below(2) == 1)).join("")} Take\n")
+  }
+
+  var stops = List<Int>()
+  for routine in routines(show.parse(source)) {
+    for move in (routine else continue).moves { stops.push(move.to) }
+  }
+
+  with_tool(() => {
+    rows = run_command("--schedule", input: source).stdout.lines()
+    expect rows[1..].map(row => read_pressure(row.split(',').list()[3])) == stops
+
+    var planned = List<Int>(), posed = List<Int>()
+    for line in run_command("", input: source).stdout.lines() {
+      if line.starts_with("  Plan: ") { planned.extend(read_plan(line, planned.last() else 0)) }
+
+      // A strip's last caption is its pose. Holding still has a strip too, but no stop.
+      if line.ends_with(" kPa") and posed.size < planned.size {
+        posed.push(read_pressure(line.words().list().last_items(2)[0]))
+      }
+    }
+
+    expect planned == stops and posed == stops
   })
 }
 

@@ -118,6 +118,36 @@ pub fn gentlest_plan(
   plan
 }
 
+// Rounds each stop to the nearest multiple, unless that plan would pass the limit or leave the
+// divers somewhere else. Then it does what NOTES.md says.
+pub fn rounded_plan(divers: Cast, limit: Int, step: Int, sunk: Mask, plan: [Int]) -> List<Int> {
+  wanted = sunk_after(divers, sunk, plan)
+  var rounded = plan.map(stop => close_multiples(stop, step)[0])
+  if is_safe(divers, limit, sunk, rounded, wanted) { return rounded }
+
+  rounded.clear()
+  for at, stop in reverse plan {
+    choice = close_multiples(stop, step).first_where(
+      multiple => is_safe(divers, limit, sunk, plan[..at] + [multiple] + rounded, wanted)
+    )
+    rounded.insert(0, choice else stop)
+  }
+
+  rounded
+}
+
+// The multiples that are less than a step away, from the nearest, and then from the lowest.
+fn close_multiples(stop: Int, step: Int) -> List<Int> {
+  List
+    .filled_by(stop + step, pressure => pressure)
+    .filter(pressure => pressure % step == 0 and pressure > stop - step)
+    .sorted_by(pressure => ((pressure - stop).abs(), pressure))
+}
+
+fn is_safe(divers: Cast, limit: Int, sunk: Mask, plan: [Int], wanted: Mask) -> Bool {
+  plan.all(stop => stop <= limit) and sunk_after(divers, sunk, plan) == wanted
+}
+
 // The times are in ticks from the start of the cue.
 pub data Move { start: Int, end: Int, from: Int, to: Int }
 pub data Routine { ticks: Int, moves: List<Move> }
