@@ -4,7 +4,7 @@ import ./mask { Mask }
 import ./obstacle { Obstacle, is_clear }
 import ./planner { Planner }
 import ./pressure { Pressure }
-import ./rounding
+import ./rounding { is_rounding }
 import ./seconds { Ticks }
 import ./settings { is_good_stop, keeps_off_edges }
 import ./show { Cue, Show }
@@ -154,7 +154,7 @@ fn attempt<E>(
     planner.plan(tank.pressure, tank.sunk(), wanted) else return :no_plan(obstacle_to(show, wanted))
   plan = rounding.round(unrounded, show.step, show.divers, show.limit, tank.sunk(), wanted)
   start = start_time(tank, plan, show.cues[cue])
-  begin_cue(show, cue, plan, start, tank, watch)
+  begin_cue(show, cue, plan, start, tank, proof_only(unrounded), watch)
   outcome = play_from(edit tank, start, plan, wanted, watch)
   prove holds_the_cast(tank, show)
   prove shows(tank, wanted)
@@ -198,12 +198,26 @@ fn begin_cue<E>(
   plan: [Pressure],
   start: Int,
   tank: Tank,
+  unrounded: ProofOnly<List<Pressure>>,
   watch: fn(Event, Tank) fails E,
 ) {
   proved require cue < show.cues.size and holds_the_cast(tank, show)
   proved require is_shortest(show.divers, show.limit, tank.sunk(), plan, show.cues[cue].sunk)
-  proved require every goal in plan { is_good_stop(show.divers, show.limit, goal) }
-  proved require keeps_off_edges(show.divers, show.limit, tank.sunk(), plan)
+
+  // Its stops are worked out in the same way for every show, and only then rounded.
+  proved require is_shortest(show.divers, show.limit, tank.sunk(), unrounded, show.cues[cue].sunk)
+  proved require every goal in unrounded { is_good_stop(show.divers, show.limit, goal) }
+  proved require keeps_off_edges(show.divers, show.limit, tank.sunk(), unrounded)
+  proved require is_rounding(
+    plan,
+    unrounded,
+    show.step,
+    show.divers,
+    show.limit,
+    tank.sunk(),
+    show.cues[cue].sunk,
+  )
+  proved require if show.step == 1 { plan == unrounded }
 
   watch(:begins(cue, plan, start), tank)
 }
