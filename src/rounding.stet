@@ -30,6 +30,7 @@ pub fn round(
   // The last stop goes first, since it may put back a diver that rounding an earlier one disturbs.
   var rounded: List<Pressure> = copy plan
   for at, stop in reverse plan {
+    // The plan works at every turn, so a stop can always stay as it is.
     invariant are_within(rounded, limit) and reaches(divers, sunk, rounded, wanted)
     invariant are_close(rounded, plan, step)
 
