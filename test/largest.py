@@ -28,18 +28,23 @@ def random_marks(divers):
     return "".join(rng.choice("^v") for _ in divers)
 
 
-def check(divers, limit, cue_count, options):
+def check(divers, limit, cue_count, options, step=None):
+    """Returns all the stops of all the plans."""
     cues = [random_marks(divers) for _ in range(cue_count)]
     lines = cast_lines(divers, limit) + [f"cue {marks} Random" for marks in cues]
+    if step is not None:
+        lines.append(f"round {step / 1000}")
     output = run(lines, options)
 
     plans = re.findall(r"^  Plan: (.*)$", output, re.MULTILINE)
     assert len(plans) == cue_count
     places = ["^"] * len(divers)
+    stops = []
     for marks, plan in zip(cues, plans):
         for kpa in re.findall(r"to (\d+(?:\.\d+)?)", plan):
             pressure = round(float(kpa) * 1000)
             assert 0 <= pressure <= limit
+            stops.append(pressure)
             for i, (sinks_at, rises_at) in enumerate(divers):
                 if pressure >= sinks_at:
                     places[i] = "v"
@@ -48,6 +53,7 @@ def check(divers, limit, cue_count, options):
         assert "".join(places) == marks
 
     assert output.endswith(f"Reached {cue_count} of {cue_count} cues.\n")
+    return stops
 
 
 def check_timing(divers, limit):
@@ -75,7 +81,16 @@ nested = [(10_000 + 100 * i, 9000 - 100 * i) for i in range(64)]
 check(nested, 20_000, 1000, ["--quiet"])
 
 # The highest pressures and the deepest lanes, with thresholds a pascal apart.
-check([(999_937 + i, 63 - i) for i in range(64)], 1_000_000, 10, [])
+deep = [(999_937 + i, 63 - i) for i in range(64)]
+check(deep, 1_000_000, 10, [])
+
+# A step as wide as the gaps between thresholds always has a multiple that will do, though the
+# nearest one often won't.
+assert all(stop % 100 == 0 for stop in check(nested, 20_000, 300, ["--quiet"], step=100))
+
+# Steps that are too coarse for most stops. The last has a multiple that's over 1000 kPa.
+check(nested, 20_000, 300, ["--quiet"], step=500)
+check(deep, 1_000_000, 3, ["--quiet"], step=600_000)
 
 # The longest waits and holds. If their ticks were played, this would take hours.
 check_timing(nested, 20_000)
