@@ -87,9 +87,31 @@ start_s,end_s,from_kpa,to_kpa,cue
 17.38,18.18,6,2,1
 ```
 
+## Rounding the stops
+One optional line rounds the piston's stops to the steps that your regulator is set in. It may be
+anywhere in the show, and applies to all of its cues.
+
+```text
+# In kPa, from 0.001 to 1000.
+round 0.1
+```
+
+Each plan is worked out as usual, and then each stop goes to the nearest multiple, or to the lower one
+if it's exactly halfway. So 7.595 becomes 7.6, and 4.75 becomes 4.7. The simulated piston goes to the
+rounded stops, so the plans, the pictures, the schedule and all the times follow them. The divers'
+thresholds and the tank's limit aren't rounded.
+
+**Rounding never passes the limit or costs a cue.** If the nearest multiple would, the stop goes to
+the multiple on its other side. If that won't do either, the stop stays unrounded. So if your divers'
+thresholds are less than a step from each other or the limit, look for such stops in the schedule.
+
+A rounded stop may land right on a threshold. A diver is slow to get going there, and a real one has
+no margin for error.
+
 ## How it works
 - **The search** (src/planner.stet) is breadth first over bit masks. It runs backward from the cue, so
   it never has to list all the arrangements. src/settings.stet chooses the piston's stops.
+- **The rounding** (src/rounding.stet) comes after the search, and before the plan is timed or shown.
 - **The simulation** (src/lane.stet, src/tank.stet) follows Boyle's law at 50 ticks a second, in
   integers. It shares no tables with the search, and it alone decides whether a cue was reached.
 - **The timing** (src/dance.stet) tries a due cue's plan in a copy of the tank, to see how long it takes.
@@ -114,11 +136,16 @@ those definitions.
   lit are those of the divers in their requested places.
 
 **The plans**
-- A plan reaches its cue, and nothing could reach it in fewer changes from where the divers are.
+- A plan, rounded or not, reaches its cue, and nothing could reach it in fewer changes from where the
+  divers are.
 - The piston makes the plan's changes, in order, and no others.
-- It stops halfway between two thresholds, counting 0 and the limit, or 0.5 kPa past the highest
-  diver's if that's less. It stops right on one only if no pressure off them would leave the divers
-  in the same places.
+- Before rounding, each stop is halfway between two thresholds, counting 0 and the limit, or 0.5 kPa
+  past the highest diver's if that's less. It's right on one only if no pressure off them would leave
+  the divers in the same places.
+- Every stop is rounded to the nearest multiple, with ties going down, unless that plan would pass the
+  limit or not reach its cue. Then each stop is either unrounded, or at a multiple less than a step
+  away. Which of those it takes is only tested.
+- A step of 0.001 changes no stop. That a show with no `round` line has that step is only tested.
 
 **The outcomes**
 - A cue's outcome is "reached" only if each diver is at rest in its requested place in the simulation.
@@ -147,8 +174,10 @@ for each diver is only tested, by the largest shows. Elsewhere, as in drawing, a
 are checked at run time.
 
 ## What's only tested
-- Each change goes to the nearest stop that any shortest plan could use. That's compared with a plain
-  search for up to seven divers.
+- Before rounding, each change goes to the nearest stop that any shortest plan could use. That's
+  compared with a plain search for up to seven divers.
+- The printed plans, the stills and the schedule have the pressures that the piston stops at, and
+  `--live` shows the rounded stops too.
 - A dive takes as long as a floating-point model says, the piston keeps to its speed, and the lamps
   fade at theirs.
 - Reading a show, drawing the tank, and putting each cue's plan, times and outcome into words.
