@@ -139,20 +139,21 @@ those definitions.
 - A plan, rounded or not, reaches its cue, and nothing could reach it in fewer changes from where the
   divers are.
 - The piston makes the plan's changes, in order, and no others.
-- Before rounding, each stop is halfway between two thresholds, counting 0 and the limit, or 0.5 kPa
-  past the highest diver's if that's less. It's right on one only if no pressure off them would leave
-  the divers in the same places.
-- Every stop is rounded to the nearest multiple, with ties going down, unless that plan would pass the
-  limit or not reach its cue. Then each stop is either unrounded, or at a multiple less than a step
-  away. Which of those it takes is only tested.
-- A step of 0.001 changes no stop. That a show with no `round` line has that step is only tested.
+- Before rounding, a stop is right on a threshold, 0 or the limit only if no pressure off them would
+  leave the divers in the same places. Any other stop is halfway between two of them that are next to
+  each other, but at most 0.5 kPa past the highest diver's threshold. Rounding may lose that margin.
+- With `round`, every stop goes to the nearest multiple, with ties going down, as long as the plan
+  then stays within the limit and reaches its cue.
+- If it wouldn't, each stop goes to the multiple just above or below it, or stays unrounded. Which one
+  is only tested, and a stop may stay unrounded even though some other plan is all multiples.
+- `round 0.001` changes no stop. That a show with no `round` line does the same is only tested.
 
 **The outcomes**
 - A cue's outcome is "reached" only if each diver is at rest in its requested place in the simulation.
-- Every cue that could be reached is reached, whatever cues came before it. None is ever missed.
+- Every cue that could be reached is reached, whatever cues came before it, though it may be late.
 - Every other cue's outcome is "no plan". There's always a reason to give, and it's true.
 - The summary counts the cues that were reached, late or not. It has a line with the number and name
-  of each one that was late or wasn't reached. Printing that text is only tested.
+  of each one that was late or wasn't reached.
 - Once a show has been read, and unless output is lost, the exit code is 0 if all of its cues could
   be reached and none was late, and 1 if not.
 
@@ -163,15 +164,17 @@ those definitions.
 - Every reached cue's hold lasts in full. The piston, the divers and the lamps stay as they are during
   a hold or a wait.
 - A cue with no plan takes no time.
-- Each move of the piston is announced once, as it begins, and no other move is. The piston is moving
-  in every tick of the time that's worked out for it, and then stops. Making each announcement into a
-  row of the schedule is only tested.
+- Every move of the piston is passed on for the schedule once, as it begins, and no other move is. The
+  piston then moves for exactly as long as was worked out.
 
-**Where the proofs stop.** They begin with a show that has been read. Of the reading, all that's
-proved is that a cue's marks are taken for the right lanes. They're also about runs that don't panic.
-Planning a cue is proved not to, unless its search meets billions of masks. That it meets only a few
-for each diver is only tested, by the largest shows. Elsewhere, as in drawing, a few indexes and sums
-are checked at run time.
+**Where the proofs stop**
+- They begin with a show that has been read. Of the reading, all that's proved is that a cue's marks
+  are taken for the right lanes.
+- They end before anything is printed. That the plans, reasons, times, pictures, summary and schedule
+  are printed as they were worked out is only tested.
+- They're about runs that don't crash. Planning a cue is proved not to, unless its search meets
+  billions of masks. That it meets only a few for each diver is only tested, by the largest shows.
+  Elsewhere, as in drawing, a few indexes and sums are checked at run time.
 
 ## What's only tested
 - Before rounding, each change goes to the nearest stop that any shortest plan could use. That's
