@@ -37,7 +37,7 @@ pub fn sunk_after(divers: Cast, sunk: Mask, pressures: [Int]) -> Mask {
 
 // Searches forward with every whole pressure, and returns how many changes each arrangement takes.
 pub fn distances(divers: Cast, limit: Int, start: Mask) -> Map<Mask, Int> {
-  distances_by(divers, List.filled_by(limit + 1, pressure => pressure), start)
+  distances_by(divers, up_to(limit), start)
 }
 
 fn distances_by(divers: Cast, pressures: [Int], start: Mask) -> Map<Mask, Int> {
@@ -58,37 +58,33 @@ fn distances_by(divers: Cast, pressures: [Int], start: Mask) -> Map<Mask, Int> {
   found
 }
 
-// Where NOTES.md says that the piston stops, for each run of whole pressures that has one effect.
-fn stops(divers: Cast, limit: Int) -> List<Int> {
+// Where NOTES.md says that the piston stops, for each run of whole pressures that would take the
+// divers from `sunk` to one arrangement.
+fn stops(divers: Cast, limit: Int, sunk: Mask) -> List<Int> {
+  var edges: List<Int> = [0, limit]
+  for lane, diver in divers {
+    edges.push(if (sunk >> lane) % 2 == 1 { diver.rises_at } else { diver.sinks_at })
+  }
+
   highest = divers.map(diver => diver.sinks_at).max() else 0
-  pressures = List.filled_by(limit + 1, pressure => pressure)
   var found = List<Int>()
-  for run in pressures.chunks_by(pressure => effect_of(divers, pressure)) {
-    clear = run.filter(pressure => is_clear(divers, limit, pressure))
-    found.push(
-      if clear.is_empty() {
-        run[0]
-      } else {
-        min((clear[0] + clear[clear.size - 1]) / 2, highest + 500)
-      }
-    )
+  for run in up_to(limit).chunks_by(pressure => sunk_after(divers, sunk, [pressure])) {
+    below = edges.filter(edge => edge <= run[0]).max() else panic("0 is an edge")
+    above = edges.filter(edge => edge >= run[run.size - 1]).min() else panic("so is the limit")
+    found.push(min((below + above) / 2, highest + 500))
   }
 
   found
 }
 
-fn is_clear(divers: Cast, limit: Int, pressure: Int) -> Bool {
-  0 < pressure < limit
-    and divers.all(diver => pressure != diver.sinks_at and pressure != diver.rises_at)
-}
+fn up_to(limit: Int) -> List<Int> { List.filled_by(limit + 1, pressure => pressure) }
 
 fn effect_of(divers: Cast, pressure: Int) -> (Mask, Mask) {
   (sunk_after(divers, 0, [pressure]), sunk_after(divers, Mask.max_value(), [pressure]))
 }
 
-// Takes each step to the nearest stop that leaves a plan as short as any, passing over a threshold
-// if a clear stop gives the same arrangement. This doesn't know which shortest plan the search
-// finds, so it also checks that no other one has a nearer stop.
+// Takes each step to the nearest stop that leaves a plan as short as any. This doesn't know which
+// shortest plan the search finds, so it also checks that no other one has a nearer stop.
 pub fn gentlest_plan(
   divers: Cast,
   limit: Int,
@@ -96,19 +92,12 @@ pub fn gentlest_plan(
   sunk: Mask,
   wanted: Mask,
 ) -> List<Int> {
-  choices = stops(divers, limit)
+  samples = up_to(limit).chunks_by(sample => effect_of(divers, sample)).map(run => run[0])
   var plan = List<Int>()
   while sunk_after(divers, sunk, plan) != wanted {
     now = plan.last() else pressure
-    clear_outcomes = choices
-      .filter(stop => is_clear(divers, limit, stop))
-      .map(stop => sunk_after(divers, sunk, plan + [stop]))
-    allowed = choices.filter(
-      stop => is_clear(divers, limit, stop)
-        or not clear_outcomes.has(sunk_after(divers, sunk, plan + [stop]))
-    )
-    best = allowed.min_by(stop => {
-      changes = distances_by(divers, choices, sunk_after(divers, sunk, plan + [stop])).get(wanted)
+    best = stops(divers, limit, sunk_after(divers, sunk, plan)).min_by(stop => {
+      changes = distances_by(divers, samples, sunk_after(divers, sunk, plan + [stop])).get(wanted)
       (changes else panic("no plan"), (stop - now).abs())
     })
 

@@ -10,6 +10,7 @@ import ./mask { Mask }
 import ./pressure { Pressure }
 import ./settings { Setting, is_edge, is_good_stop, keeps_off_edges }
 import ./show { Cast, Diver }
+import ./stops { are_good_stops }
 import ./thresholds {
   act_alike, are_within, can_reach, can_rest, is_shortest, is_sunk_after, reaches,
 }
@@ -45,6 +46,7 @@ pub fn Planner.plan(self, pressure: Pressure, sunk: Mask, wanted: Mask) -> List<
   }
 
   claim if result is some(goals) { keeps_off_edges(@divers, @limit, sunk, goals) }
+  claim if result is some(goals) { are_good_stops(@divers, @limit, sunk, goals) }
 
   milestones = try @search(proof_only(pressure), sunk, wanted)
   var plan = List<Pressure>(), pressure_now = pressure, sunk_now = sunk

@@ -33,6 +33,18 @@ pub spec fn is_threshold(divers: [Diver], pressure: Int) -> Bool {
   any diver in divers { pressure == diver.sinks_at or pressure == diver.rises_at }
 }
 
+// The two pressures take the divers from this arrangement to the same places.
+pub spec fn move_alike(divers: [Diver], sunk: Mask, one: Int, other: Int) -> Bool {
+  every lane, diver in divers {
+    ends_sunk(diver, has_bit(sunk, lane), one) == ends_sunk(diver, has_bit(sunk, lane), other)
+  }
+}
+
+// The one threshold that would move a diver from where it is.
+pub spec fn tipping_point(diver: Diver, is_sunk: Bool) -> Int {
+  if is_sunk { diver.rises_at } else { diver.sinks_at }
+}
+
 // The pressure would move no diver in this arrangement.
 pub spec fn can_rest(divers: [Diver], sunk: Mask, pressure: Int) -> Bool {
   every lane, diver in divers {
