@@ -23,14 +23,17 @@
 10. The plans, the pictures and the schedule show the pressures that the simulated piston really goes
     to.
 11. A show with no `round` line, or with `round 0.001`, has none of its stops changed.
+12. Before rounding, a threshold that would move no diver never narrows a stop's margin.
 
 ## Other rules that a user would notice
 - A cue places every diver. There's no "anywhere" mark, and no limit on cues.
 - The fewest changes come before a safety margin. If a diver sinks right at the limit or rises at 0,
   or two thresholds are a pascal apart, the piston may stop right on one.
-- The piston stops halfway between two thresholds, counting 0 and the limit as thresholds, and at
-  most 0.5 kPa past the highest diver's. It stops right on one only if no pressure off them would
-  leave the divers in the same places. Halfway is rounded down to a whole pascal.
+- A stop's edges are 0, the limit, where a floating diver sinks and where a sunken one rises, going by
+  where the divers are by then. The piston stops halfway between two that are next to each other,
+  rounded down to a whole pascal, and at most 0.5 kPa past the highest threshold of any diver.
+- It stops right on an edge only if no pressure off them would leave the divers in the same places.
+  Of two edges a pascal apart, it then takes the upper only if the lower would misplace a diver.
 - Where several of those stops would do for a step of a shortest plan, the piston takes the nearest.
 - With `round`, a whole plan is worked out by those rules first. Then each stop goes to the nearest
   multiple, or the lower of two that are as near. That may be right on a threshold, or past one.

@@ -54,6 +54,10 @@ cue v^ Ann's reply
 A diver sinks at its first pressure or above, and rises at its second or below. Every arrangement is
 possible if the pairs nest like these two, one inside the next, and the limit lets them all sink.
 
+Each stop is halfway between two thresholds that would move a diver from where it is by then, counting
+0 and the limit as thresholds. So it doesn't matter where a floating diver rises, or a sunken one
+sinks. The piston goes at most 0.5 kPa past the highest threshold of any diver.
+
 ## Timing a show
 Two more lines apply to the nearest cue above them, in either order. Both take seconds from 0 to
 86400, with up to one decimal place.
@@ -110,7 +114,8 @@ no margin for error.
 
 ## How it works
 - **The search** (src/planner.stet) is breadth first over bit masks. It runs backward from the cue, so
-  it never has to list all the arrangements. src/settings.stet chooses the piston's stops.
+  it never has to list all the arrangements. It settles which divers each change moves, and
+  src/stops.stet chooses the stop that moves them.
 - **The rounding** (src/rounding.stet) comes after the search, and before the plan is timed or shown.
 - **The simulation** (src/lane.stet, src/tank.stet) follows Boyle's law at 50 ticks a second, in
   integers. It shares no tables with the search, and it alone decides whether a cue was reached.
@@ -139,9 +144,12 @@ those definitions.
 - A plan, rounded or not, reaches its cue, and nothing could reach it in fewer changes from where the
   divers are.
 - The piston makes the plan's changes, in order, and no others.
-- Before rounding, a stop is right on a threshold, 0 or the limit only if no pressure off them would
-  leave the divers in the same places. Any other stop is halfway between two of them that are next to
-  each other, but at most 0.5 kPa past the highest diver's threshold. Rounding may lose that margin.
+- Before rounding, a stop is halfway between two edges that are next to each other, but at most 0.5 kPa
+  past the highest diver's threshold. An edge is 0, the limit, or a threshold that would move a diver
+  from where it is by then. A stop is right on one only if no pressure off them would leave the divers
+  in the same places, and then it's the lowest that would.
+- No pressure that moves the same divers is further from its nearest edge, unless the stop is already
+  0.5 kPa past every diver's threshold. Rounding may lose that margin.
 - With `round`, every stop goes to the nearest multiple, with ties going down, as long as the plan
   then stays within the limit and reaches its cue.
 - If it wouldn't, each stop goes to the multiple just above or below it, or stays unrounded. Which one

@@ -6,8 +6,8 @@ import ./planner { Planner }
 import ./pressure { Pressure }
 import ./rounding { is_rounding }
 import ./seconds { Ticks }
-import ./settings { is_good_stop, keeps_off_edges }
 import ./show { Cue, Show }
+import ./stops { are_good_stops }
 import ./tank { Tank }
 import ./thresholds { can_reach, can_rest, is_shortest, is_sunk_after }
 import ./timing { after_changes, duration, pose_of, settled }
@@ -206,8 +206,7 @@ fn begin_cue<E>(
 
   // Its stops are worked out in the same way for every show, and only then rounded.
   proved require is_shortest(show.divers, show.limit, tank.sunk(), unrounded, show.cues[cue].sunk)
-  proved require every goal in unrounded { is_good_stop(show.divers, show.limit, goal) }
-  proved require keeps_off_edges(show.divers, show.limit, tank.sunk(), unrounded)
+  proved require are_good_stops(show.divers, show.limit, tank.sunk(), unrounded)
   proved require is_rounding(
     plan,
     unrounded,

@@ -162,9 +162,9 @@ test "a hold puts off the next cue, and even a day's takes no time to print" wit
       Held until 86421.0 s.
 
     Cue 3: Bow  ^^
-      Plan: ease to 2.
-      Reached at 86423.4 s.
-      Held until 86423.4 s.
+      Plan: ease to 1.5.
+      Reached at 86423.1 s.
+      Held until 86423.1 s.
 
     Reached 3 of 3 cues.
 
@@ -172,7 +172,7 @@ test "a hold puts off the next cue, and even a day's takes no time to print" wit
   with_tool(() => {
     start = Clock.monotonic()
     expect run_quietly(source) == CommandResult { stdout }
-    expect run_command("", input: source).stdout.contains("86423.4 s  2 kPa\n  Reached at ")
+    expect run_command("", input: source).stdout.contains("86423.1 s  1.5 kPa\n  Reached at ")
     expect Clock.monotonic() - start < 1s
   })
 }
@@ -206,8 +206,8 @@ test "a cue waits, so as to be reached at its due time" with scenarios {
       Held until 48.5 s.
 
     Cue 3: Bow  ^^
-      Plan: ease to 2.
-      Reached at 50.8 s.
+      Plan: ease to 1.5.
+      Reached at 50.6 s.
 
     Reached 3 of 3 cues.
 
@@ -353,7 +353,7 @@ test "the schedule has a row for each pressure change" with scenarios {
     17.38,18.18,6,2,1
     37.80,38.10,2,0.5,2
     42.54,43.40,0.5,4.75,2
-    48.50,49.06,4.75,2,3
+    48.50,49.16,4.75,1.5,3
 
     """
   with_tool(() => {
@@ -552,7 +552,7 @@ test "a due cue starts in time for its rounded stops" with scenarios {
     17.38,18.18,6,2,1
     37.74,38.04,2,0.5,2
     42.48,43.32,0.5,4.7,2
-    48.50,49.04,4.7,2,3
+    48.50,49.14,4.7,1.5,3
 
     """
   with_tool(() => {

@@ -8,7 +8,7 @@ part proofs/planner
 
 import ./mask { Mask }
 import ./pressure { Pressure }
-import ./settings { Setting, is_edge, is_good_stop, keeps_off_edges }
+import ./settings { Setting }
 import ./show { Cast, Diver }
 import ./stops { are_good_stops }
 import ./thresholds {
@@ -22,10 +22,6 @@ pub type Planner {
   settings: List<Setting>,
 }
   claim settings.are_complete(@settings, @divers, @limit)
-  claim every setting in @settings { is_good_stop(@divers, @limit, setting.pressure) }
-  claim every setting in @settings {
-    setting.is_on_edge == is_edge(@divers, @limit, setting.pressure)
-  }
 
 pub fn Planner.new(divers: Cast, limit: Pressure) -> Planner {
   claim result.divers == divers and result.limit == limit
@@ -41,18 +37,13 @@ pub fn Planner.plan(self, pressure: Pressure, sunk: Mask, wanted: Mask) -> List<
   claim terminates
   claim if result is some(goals) { is_shortest(@divers, @limit, sunk, goals, wanted) }
   claim if result is none { not can_reach(@divers, @limit, sunk, wanted) }
-  claim if result is some(goals) {
-    every goal in goals { is_good_stop(@divers, @limit, goal) }
-  }
-
-  claim if result is some(goals) { keeps_off_edges(@divers, @limit, sunk, goals) }
   claim if result is some(goals) { are_good_stops(@divers, @limit, sunk, goals) }
 
   milestones = try @search(proof_only(pressure), sunk, wanted)
   var plan = List<Pressure>(), pressure_now = pressure, sunk_now = sunk
   for done, milestone in milestones {
     invariant plan.size == done and are_within(plan, @limit)
-    invariant every goal in plan { is_good_stop(@divers, @limit, goal) }
+    invariant are_good_stops(@divers, @limit, sunk, plan)
     invariant reaches(@divers, sunk, plan, sunk_now)
     invariant if done == 0 {
       sunk_now == sunk
@@ -63,18 +54,16 @@ pub fn Planner.plan(self, pressure: Pressure, sunk: Mask, wanted: Mask) -> List<
     spec astray = if done == 0 { sunk ^ wanted } else { ~milestones[done - 1] }
     proof can_be_met(self, astray, sunk_now, milestone, wanted)
     gentlest = @gentlest(pressure_now, sunk_now, milestone, wanted)
-    proof still_keeps_off_edges(self, sunk, plan, sunk_now, gentlest)
-    plan.push(gentlest.pressure)
-    pressure_now = gentlest.pressure
+    pressure_now = stops.with_margin(@divers, @limit, sunk_now, gentlest.pressure)
+    plan.push(pressure_now)
     sunk_now = gentlest.applied_to(sunk_now)
   }
 
   plan
 }
 
-// Returns the nearest setting that puts the milestone's divers in their wanted places, other than
-// a needless edge. The search tried only the extremes, which can send divers up and down for
-// nothing.
+// Returns the nearest setting that puts the milestone's divers in their wanted places. The search
+// tried only the extremes, which can send divers up and down for nothing.
 fn Planner.gentlest(
   self,
   pressure: Pressure,
@@ -85,27 +74,15 @@ fn Planner.gentlest(
   proved require any setting in @settings { setting.meets(sunk, milestone, wanted) }
   claim never panics
   claim @settings.has(result) and result.meets(sunk, milestone, wanted)
-  claim not @is_needless_edge(result, sunk)
   claim every setting in @settings {
-    if setting.meets(sunk, milestone, wanted) and not @is_needless_edge(setting, sunk) {
+    if setting.meets(sunk, milestone, wanted) {
       (result.pressure - pressure).abs() <= (setting.pressure - pressure).abs()
     }
   }
 
-  candidates = @settings.filter(
-    setting => setting.meets(sunk, milestone, wanted) and not @is_needless_edge(setting, sunk)
-  )
+  candidates = @settings.filter(setting => setting.meets(sunk, milestone, wanted))
   candidates.min_by(setting => (setting.pressure - pressure).abs())
     else panic("the search found a setting for each milestone")
-}
-
-// A diver barely stirs at its exact threshold, so the piston doesn't stop on one if it can get the
-// same arrangement from here without doing so.
-fn Planner.is_needless_edge(self, setting: Setting, sunk: Mask) -> Bool {
-  setting.is_on_edge
-    and @settings.any(
-      other => not other.is_on_edge and other.applied_to(sunk) == setting.applied_to(sunk)
-    )
 }
 
 // Returns a milestone for each change of a shortest plan: the divers that have to be in their

@@ -119,6 +119,19 @@ test "the piston stops at most 0.5 kPa past the highest threshold" {
   expect Planner(cast_of([(4000, 3000)]), limit).plan(0, 0, 1) == [stop]
 }
 
+test "of two edges a pascal apart, the piston takes the upper only if it has to" {
+  expect Planner(cast_of([(4000, 1)]), 10_000).plan(4500, 1, 0) == [0]
+  planner = Planner(cast_of([(4000, 3001), (4001, 3000)]), 10_000)
+  expect planner.plan(0, 0b00, 0b01) == [4000]
+  expect planner.plan(4501, 0b11, 0b10) == [3001]
+}
+
+test "two divers that are a pascal apart and move together get all the margin there is" {
+  planner = Planner(cast_of([(4000, 3001), (4001, 3000)]), 10_000)
+  expect planner.plan(0, 0b00, 0b11) == [4501]
+  expect planner.plan(4501, 0b11, 0b00) == [1500]
+}
+
 test "64 nested divers reach any arrangement" (from: Mask, wanted: Mask) {
   divers = nested_cast(64)
   planner = Planner(divers, 20_000)

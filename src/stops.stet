@@ -1,15 +1,114 @@
 // Where the piston stops, out of all the pressures that would move the same divers.
+part proofs/stops
+
 import ./mask { Mask }
-import ./show { Diver }
+import ./pressure { Pressure }
+import ./show { Cast, Diver, ends_sunk }
 import ./thresholds { move_alike, reaches, tipping_point }
+
+// How far the piston may go past the highest threshold of any diver.
+const top_margin = 500
+
+// Returns the stop that moves the same divers as `pressure` would, when those in `sunk` are on the
+// bottom. An edge is 0, the limit or a threshold that would move a diver from there. A diver barely
+// stirs at its exact threshold, so the stop is halfway between the edges on either side.
+pub fn with_margin(divers: Cast, limit: Pressure, sunk: Mask, pressure: Pressure) -> Pressure {
+  proved require pressure <= limit
+  claim never panics
+  claim result <= limit and move_alike(divers, sunk, result, pressure)
+  claim follows_the_rule(divers, limit, sunk, result)
+  claim has_widest_margin(divers, limit, sunk, result)
+
+  var below = 0, above: Int = limit, highest = 0
+  var lowest_alike = 0  // Any lower would raise a diver that `pressure` leaves on the bottom.
+  for lane, diver in divers {
+    invariant is_gap(divers[..lane], limit, sunk, pressure, below, above)
+    invariant highest == highest_threshold(divers[..lane]) and below <= highest
+    invariant lowest_alike == 0 or any done in 0..lane {
+      has_bit(sunk, done) and lowest_alike == divers[done].rises_at + 1 <= pressure
+    }
+
+    invariant every done in 0..lane {
+      if has_bit(sunk, done) and divers[done].rises_at < pressure {
+        divers[done].rises_at < lowest_alike
+      }
+    }
+
+    highest = max(highest, diver.sinks_at)
+    if mask.has(sunk, lane) {
+      if pressure <= diver.rises_at {
+        above = min(above, diver.rises_at)
+      } else {
+        below = max(below, diver.rises_at)
+        lowest_alike = max(lowest_alike, diver.rises_at + 1)
+      }
+    } else if pressure >= diver.sinks_at {
+      below = max(below, diver.sinks_at)
+    } else {
+      above = min(above, diver.sinks_at)
+    }
+  }
+
+  stop = max(min((below + above) / 2, highest + top_margin), lowest_alike)
+  prove is_gap(divers, limit, sunk, pressure, below, above)
+  prove move_alike(divers, sunk, stop, pressure)
+  prove if stop != min((below + above) / 2, highest + top_margin) {
+    stop == above == below + 1 and not move_alike(divers, sunk, stop, below)
+  }
+
+  proof halfway_is_good(divers, limit, sunk, stop, below, above)
+  stop
+}
 
 // Each stop is good for wherever the earlier ones have left the divers.
 pub spec fn are_good_stops(divers: [Diver], limit: Int, sunk: Mask, plan: [Int]) -> Bool {
   stop = plan.last() else return true
   earlier = plan[..plan.size - 1]
   are_good_stops(divers, limit, sunk, earlier) and any now: Mask {
-    reaches(divers, sunk, earlier, now) and has_widest_margin(divers, limit, now, stop)
+    reaches(divers, sunk, earlier, now)
+      and follows_the_rule(divers, limit, now, stop)
+      and has_widest_margin(divers, limit, now, stop)
   }
+}
+
+// The stop is halfway between two edges, or 0.5 kPa past the highest diver's threshold if that's
+// less. It's on an edge only if every pressure that moves the same divers is, and then it's the
+// lowest of those.
+spec fn follows_the_rule(divers: [Diver], limit: Int, sunk: Mask, stop: Int) -> Bool {
+  if is_edge(divers, limit, sunk, stop) {
+    every other in 0..=limit {
+      if move_alike(divers, sunk, stop, other) {
+        is_edge(divers, limit, sunk, other) and stop <= other
+      }
+    }
+  } else {
+    any below in 0..stop {
+      any above in stop + 1..=limit {
+        are_neighbors(divers, limit, sunk, below, above)
+          and stop == min((below + above) / 2, highest_threshold(divers) + 500)
+      }
+    }
+  }
+}
+
+spec fn is_edge(divers: [Diver], limit: Int, sunk: Mask, pressure: Int) -> Bool {
+  pressure == 0
+    or pressure == limit
+    or any lane, diver in divers { pressure == tipping_point(diver, has_bit(sunk, lane)) }
+}
+
+spec fn are_neighbors(divers: [Diver], limit: Int, sunk: Mask, below: Int, above: Int) -> Bool {
+  is_edge(divers, limit, sunk, below)
+    and is_edge(divers, limit, sunk, above)
+    and every between in below + 1..above { not is_edge(divers, limit, sunk, between) }
+}
+
+spec fn highest_threshold(divers: [Diver]) -> Int {
+  claim result >= 0 and every diver in divers { diver.sinks_at <= result }
+  claim result == 0 or any diver in divers { diver.sinks_at == result }
+
+  last = divers.last() else return 0
+  max(highest_threshold(divers[..divers.size - 1]), last.sinks_at)
 }
 
 // No pressure that moves the same divers has more margin, unless the stop is already 0.5 kPa past

@@ -29,10 +29,6 @@ pub spec fn act_alike(divers: [Diver], one: Int, other: Int) -> Bool {
   }
 }
 
-pub spec fn is_threshold(divers: [Diver], pressure: Int) -> Bool {
-  any diver in divers { pressure == diver.sinks_at or pressure == diver.rises_at }
-}
-
 // The two pressures take the divers from this arrangement to the same places.
 pub spec fn move_alike(divers: [Diver], sunk: Mask, one: Int, other: Int) -> Bool {
   every lane, diver in divers {

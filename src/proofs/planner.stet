@@ -184,60 +184,3 @@ proof fn can_be_met(planner: Planner, astray: Mask, sunk: Mask, milestone: Mask,
   require planner.can_fix(astray, milestone, wanted), (sunk ^ wanted) & ~astray == 0
   claim any setting in planner.settings { setting.meets(sunk, milestone, wanted) }
 }
-
-// Any pressure off the edges acts like a setting that's off them, so trying the settings is enough.
-proof fn still_keeps_off_edges(
-  planner: Planner,
-  sunk: Mask,
-  plan: [Int],
-  sunk_now: Mask,
-  next: Setting,
-) {
-  spec divers = planner.divers
-  spec limit = planner.limit
-
-  require keeps_off_edges(divers, limit, sunk, plan), reaches(divers, sunk, plan, sunk_now)
-  require planner.settings.has(next), not planner.is_needless_edge(next, sunk_now)
-
-  claim keeps_off_edges(divers, limit, sunk, plan + [next.pressure])
-
-  prove every other in 0..=limit {
-    if next.is_on_edge and not is_edge(divers, limit, other) {
-      any lane, diver in divers {
-        show.ends_sunk(diver, has_bit(sunk_now, lane), other)
-          != show.ends_sunk(diver, has_bit(sunk_now, lane), next.pressure)
-      }
-    }
-  } by {
-    prove any setting in planner.settings {
-      not setting.is_on_edge and act_alike(divers, other, setting.pressure)
-    }
-
-    prove every setting in planner.settings {
-      if not setting.is_on_edge {
-        any lane, diver in divers {
-          show.ends_sunk(diver, has_bit(sunk_now, lane), setting.pressure)
-            != show.ends_sunk(diver, has_bit(sunk_now, lane), next.pressure)
-        }
-      }
-    } by {
-      differ_in_a_diver(divers, sunk_now, setting, next)
-    }
-  }
-}
-
-proof fn differ_in_a_diver(divers: Cast, sunk: Mask, one: Setting, other: Setting) {
-  require one.is_true_of(divers),
-    other.is_true_of(divers),
-    one.applied_to(sunk) != other.applied_to(sunk)
-  claim any lane, diver in divers {
-    show.ends_sunk(diver, has_bit(sunk, lane), one.pressure)
-      != show.ends_sunk(diver, has_bit(sunk, lane), other.pressure)
-  }
-
-  if every lane in 0..64 {
-    has_bit(one.applied_to(sunk), lane) == has_bit(other.applied_to(sunk), lane)
-  } {
-    settings.same_bits(one.applied_to(sunk), other.applied_to(sunk))
-  }
-}
