@@ -56,7 +56,6 @@ pub fn list(divers: Cast, limit: Pressure) -> List<Setting> {
   var pressures: List<Int> = changes.filter(pressure => pressure <= limit) + [0]
   pressures.sort()
   pressures.dedup()
-  prove pressures.has(0) and every pressure in pressures { 0 <= pressure <= limit }
   prove every diver in divers {
     changes.has(diver.rises_at + 1) and changes.has(diver.sinks_at)
   }

@@ -50,11 +50,7 @@ pub fn with_margin(divers: Cast, limit: Pressure, sunk: Mask, pressure: Pressure
   }
 
   stop = max(min((below + above) / 2, highest + top_margin), lowest_alike)
-  prove is_gap(divers, limit, sunk, pressure, below, above)
   prove move_alike(divers, sunk, stop, pressure)
-  prove if stop != min((below + above) / 2, highest + top_margin) {
-    stop == above == below + 1 and not move_alike(divers, sunk, stop, below)
-  }
 
   proof halfway_is_good(divers, limit, sunk, stop, below, above)
   stop

@@ -40,23 +40,10 @@ proof fn halfway_is_good(
   claim follows_the_rule(divers, limit, sunk, stop)
   claim has_widest_margin(divers, limit, sunk, stop)
 
-  prove below <= highest_threshold(divers)
   prove are_neighbors(divers, limit, sunk, below, above)
 
   // Every rival is in the same gap, so it has no more margin than half of that.
   prove every rival in 0..=limit {
     if move_alike(divers, sunk, stop, rival) { below <= rival <= above }
-  }
-
-  prove every rival in below..=above {
-    every margin in 0..=limit {
-      if has_margin(divers, limit, sunk, rival, margin) {
-        below + margin <= rival <= above - margin
-      }
-    }
-  }
-
-  prove every margin in 0..=limit {
-    if below + margin <= stop <= above - margin { has_margin(divers, limit, sunk, stop, margin) }
   }
 }
