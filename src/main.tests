@@ -661,6 +661,29 @@ test "rounding neither passes the limit nor loses a cue" with scenarios {
   })
 }
 
+test "a stop that couldn't be rounded is named, and the show isn't refused" with scenarios {
+  dive = "round 0.5\nlimit 6.2\ndiver A sinks 6.1 rises 2\ncue v Dive\n"
+  stdout = """
+    Cue 1: Dive  v
+      Plan: press to 6.15.
+      Reached at 9.1 s.
+
+    Reached 1 of 1 cue.
+    Unrounded stop at 6.15 in cue 1: Dive
+
+    """
+
+  // Pressing to 3 and easing to 1.5 would do, but that's one more change.
+  solo = "round 0.5\nlimit 10\ndiver A sinks 2.9 rises 2\ndiver B sinks 2.7 rises 1\ncue ^v Solo\n"
+  with_tool(() => {
+    expect run_quietly(dive) == CommandResult { stdout }
+    expect run_command("--schedule", input: solo) == CommandResult {
+      stdout: "{header}0.00,0.56,0,2.8,1\n",
+      stderr: "Unrounded stop at 2.8 in cue 1: Solo\n",
+    }
+  })
+}
+
 test "a step of 0 and a second round line are refused" with scenarios {
   with_tool(() => {
     expect run_command("--quiet", input: duet.replace("10\n", "10\nround 0\n")) == refusal(
