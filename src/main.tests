@@ -4,6 +4,7 @@ import extra/tui
 import server/scenarios { CommandResult, HostProcess, run_command, start_command }
 import ./model {
   Level, Routine, crowded_cast, distances, gentlest_plan, rounded_plan, routines, sunk_after,
+  warnings,
 }
 
 const duet = """
@@ -747,6 +748,7 @@ test "the printed plans, the summary and the exit code are the model's" (
     parts = paragraphs[2..]  // These follow the limit and the list of divers.
     expect parts.size == cues.size + 1
     var sunk: u64 = 0, pressure = 0, unrounded_pressure = 0, unplanned = List<Text>()
+    var plans = List.filled(cues.size, List<Int>())
     for i, wanted in cues {
       lines = parts[i].lines()
       expect lines[0].starts_with("Cue {i + 1}: Take {i}  ")
@@ -764,6 +766,7 @@ test "the printed plans, the summary and the exit code are the model's" (
         expect sunk_after(divers, sunk, plan) == wanted and lines[2].starts_with("  Reached at ")
         (sunk, pressure) = (wanted, plan.last() else pressure)
         unrounded_pressure = unrounded.last() else unrounded_pressure
+        plans[i] = plan
       } else {
         expect lines.size == 2 and lines[1].starts_with("  No plan: ")
         unplanned.push("No plan for cue {i + 1}: Take {i}\n")
@@ -771,7 +774,7 @@ test "the printed plans, the summary and the exit code are the model's" (
     }
 
     tally = "Reached {cues.size - unplanned.size} of {cues.size.with_noun("cue", "cues")}.\n"
-    expect parts[cues.size] == tally + unplanned.join("")
+    expect parts[cues.size] == tally + unplanned.join("") + warnings(show.parse(source), plans)
     expect run.stderr == "" and run.exit_code == if unplanned.is_empty() { 0 } else { 1 }
   })
 }
@@ -803,6 +806,7 @@ test "the times in the report and the schedule are the model's, and timing chang
   untimed = cast + cue_lines.join("")
 
   var source = cast, times = List<Text>(), rows: Text = header, named = "", now = 0, last_due = -5
+  var plans = List.filled(cues.size, List<Int>())
   for i, routine in routines(show.parse(untimed)) {
     soonest = now + (routine?.ticks else 0)
     due = cues[i].slack.map(slack => max((soonest / 5 + slack) * 5, last_due + 5))
@@ -831,6 +835,7 @@ test "the times in the report and the schedule are the model's, and timing chang
     }
 
     for move in moves {
+      plans[i].push(move.to)
       rows.add("{in_hundredths(now + move.start)},{in_hundredths(now + move.end)},")
       rows.add("{F64(move.from) / 1000.0},{F64(move.to) / 1000.0},{i + 1}\n")
     }
@@ -841,6 +846,7 @@ test "the times in the report and the schedule are the model's, and timing chang
   }
 
   exit_code = if named.is_empty() { 0 } else { 1 }
+  named.add(warnings(show.parse(untimed), plans))
   with_tool(() => {
     expect run_command("--schedule", input: source)
       == CommandResult { exit_code, stdout: rows, stderr: named }

@@ -137,6 +137,20 @@ fn is_safe(divers: Cast, limit: Int, sunk: Mask, plan: [Int], wanted: Mask) -> B
   plan.all(stop => stop <= limit) and sunk_after(divers, sunk, plan) == wanted
 }
 
+// The summary's lines about stops, for a show whose cues had these plans. A cue with no plan has an
+// empty one.
+pub fn warnings(tonight: Show, plans: [List<Int>]) -> Text {
+  var text = ""
+  for i, plan in plans {
+    for stop in plan {
+      place = "at {F64(stop) / 1000.0} in cue {i + 1}: {tonight.cues[i].name}\n"
+      if stop / tonight.step * tonight.step != stop { text.add("Unrounded stop {place}") }
+    }
+  }
+
+  text
+}
+
 // The times are in ticks from the start of the cue.
 pub data Move { start: Int, end: Int, from: Int, to: Int }
 pub data Routine { ticks: Int, moves: List<Move> }
