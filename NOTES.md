@@ -1,11 +1,7 @@
 # Notes
 
 ## Open questions
-- What should `round` do when the nearest multiple is over the tank's limit, or is across a diver's
-  threshold and would spoil the cue? The ticket rounds every stop, but rules 1 and 6 outrank it. For
-  now such a stop goes to the multiple on its other side, or stays unrounded if that won't do either.
-  So a schedule can have a pressure that's between the regulator's steps, and nothing points it out.
-  Would you rather have a warning, or have the show refused?
+None.
 
 ## Rules that must always hold
 1. The pressure never goes over the tank's limit, not even for one tick.
@@ -24,6 +20,7 @@
     to.
 11. A show with no `round` line, or with `round 0.001`, has none of its stops changed.
 12. Before rounding, a threshold that would move no diver never narrows a stop's margin.
+13. Every unrounded stop is named, and no other is.
 
 ## Other rules that a user would notice
 - A cue places every diver. There's no "anywhere" mark, and no limit on cues.
@@ -40,6 +37,10 @@
 - Only if that plan would break rule 1 or 6, its stops are rounded one at a time, from the last to the
   first. Each takes the nearest multiple if the plan still keeps those rules, or else the multiple on
   its other side, or else stays as it was. So rounding never costs a cue or adds a change.
+- The summary names each stop that isn't a multiple of the step. The show isn't refused, and the fewest
+  changes come before the regulator's steps.
+- Lines about stops follow all the "Late" and "No plan" lines, in the order of the stops, and don't
+  change the exit code. "Hold still" has no stop, so it gets no such line, wherever the piston is.
 - A show may have one `round` line, anywhere, from 0.001 to 1000. It may be more than the limit.
 - The piston moves at 5 kPa a second, and waits for the divers and lamps to be still before it moves
   again. Times count from the start of the show.
@@ -61,7 +62,7 @@
   show itself may last longer.
 - A wait or a hold adds no strip of stills, and takes real time only with `--live`.
 - `--schedule` prints only a row for each pressure change, so "hold still" has none. The summary's
-  "Late" and "No plan" lines go to standard error. It can't be used with `--quiet` or `--live`.
+  lines that name a cue go to standard error. It can't be used with `--quiet` or `--live`.
 - A show needs one limit and at least one diver, and may have no cues. Divers come before cues, and
   no two have the same name, ignoring case. A diver may sink above the limit.
 - `#` starts a comment only at the start of a line. Names can't have control characters.

@@ -83,7 +83,7 @@ starts as soon as it can, and the report says how late it was. Waits and holds t
 with `--live`.
 
 `--schedule` prints a row for each pressure change, with the times when the piston starts and stops
-moving. Cues that are late or have no plan are named on standard error.
+moving. The summary's lines that name a cue go to standard error.
 
 ```text
 start_s,end_s,from_kpa,to_kpa,cue
@@ -106,8 +106,12 @@ rounded stops, so the plans, the pictures, the schedule and all the times follow
 thresholds and the tank's limit aren't rounded.
 
 **Rounding never passes the limit or costs a cue.** If the nearest multiple would, the stop goes to
-the multiple on its other side. If that won't do either, the stop stays unrounded. So if your divers'
-thresholds are less than a step from each other or the limit, look for such stops in the schedule.
+the multiple on its other side. If that won't do either, the stop stays unrounded, and the summary
+names it.
+
+```text
+Unrounded stop at 6.15 in cue 1: Dive
+```
 
 A rounded stop may land right on a threshold. A diver is slow to get going there, and a real one has
 no margin for error.

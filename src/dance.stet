@@ -294,6 +294,7 @@ fn play<E>(
   // The lamps still have to show a cue that the divers are already in.
   if plan.is_empty() { make_change(edit tank, tank.pressure, wanted, watch) }
   for done, goal in plan {
+    invariant has_visited(tank, old tank, plan[..done])
     invariant if not plan.is_empty() {
       pose_of(tank, old tank.ticks)
         == after_changes(pose_of(old tank, old tank.ticks), plan[..done], wanted)

@@ -8,6 +8,7 @@ import tasks
 import ./dance { Event, Outcome }
 import ./film { Film }
 import ./live { Screen }
+import ./lookout { Lookout }
 import ./report
 import ./schedule
 import ./seconds
@@ -91,8 +92,8 @@ fn animate(edit screen: Screen, began: MonotonicTime, tank: Tank, add: fn([u8]) 
 // Returns true if every cue was reached, and none was late.
 fn present(tonight: Show, options: Options, add: fn([u8]) fails io.Error) -> Bool {
   claim if succeeds { result == (is_possible(tonight) and not was_any_cue_late()) }
-  claim before report.summary(shown, outcomes) { are_the_outcomes(tonight, shown, outcomes) }
-  claim before report.shortfalls(shown, outcomes) { are_the_outcomes(tonight, shown, outcomes) }
+  claim before report.summary(shown, outcomes, _) { are_the_outcomes(tonight, shown, outcomes) }
+  claim before report.shortfalls(shown, outcomes, _) { are_the_outcomes(tonight, shown, outcomes) }
   claim if succeeds { report.shortfalls returned _ }
   claim if succeeds and not options.schedule { report.summary returned _ }
 
@@ -102,25 +103,29 @@ fn present(tonight: Show, options: Options, add: fn([u8]) fails io.Error) -> Boo
 
 fn narrate(tonight: Show, options: Options, add: fn([u8]) fails io.Error) -> List<Outcome> {
   add(report.cast_list(tonight))
-  var view = View(options, tonight)
+  var view = View(options, tonight), lookout = Lookout(tonight.step)
   outcomes = dance.perform(tonight, (event, tank) => {
     if event is not :tick { add(report.commentary(tonight, event, tank)) }
     view.follow(event, tank, add)
+    lookout.follow(event, tank)
   })
 
-  add(report.summary(tonight, outcomes))
+  add(report.summary(tonight, outcomes, lookout.warnings))
   outcomes
 }
 
 fn tabulate(tonight: Show, add: fn([u8]) fails io.Error) -> List<Outcome> {
   add(schedule.header)
-  var current: Size = 0
+  var lookout = Lookout(tonight.step)
   outcomes = dance.perform(tonight, (event, tank) => {
-    if event is :begins(cue, _, _) { current = cue }
-    if event is :moves(goal) { add(schedule.row(tank, goal, current)) }
+    lookout.follow(event, tank)
+    if event is :moves(goal) { add(schedule.row(tank, goal, lookout.cue)) }
   })
 
-  for line in report.shortfalls(tonight, outcomes).lines() { io.print_error(line) }
+  for line in report.shortfalls(tonight, outcomes, lookout.warnings).lines() {
+    io.print_error(line)
+  }
+
   outcomes
 }
 

@@ -1,6 +1,7 @@
 // The words that are printed around the dance.
 import unicode
 import ./dance { Event, Outcome }
+import ./lookout { Warning }
 import ./obstacle { Obstacle }
 import ./pressure { Pressure, in_kpa }
 import ./seconds { in_seconds }
@@ -37,20 +38,26 @@ pub fn commentary(show: Show, event: Event, tank: Tank) -> Text {
   }
 }
 
-// Counts the cues that were reached, and names those that were late and all the others.
-pub fn summary(show: Show, outcomes: [Outcome]) -> Text {
-  require outcomes.size == show.cues.size
-  claim result.bytes == tally(outcomes) + roll_call(show.cues, outcomes, outcomes.size)
+// Counts the cues that were reached, and names those that were late, all the others and the risky
+// stops.
+pub fn summary(show: Show, outcomes: [Outcome], warnings: [Warning]) -> Text {
+  require outcomes.size == show.cues.size, warnings.all(warning => warning.cue < show.cues.size)
+  claim result.bytes
+    == tally(outcomes)
+      + roll_call(show.cues, outcomes, outcomes.size)
+      + warning_lines(show.cues, warnings, warnings.size)
 
   reached = outcomes.count(outcome => outcome.counts_as_reached())
   noun = if outcomes.size == 1 { "cue" } else { "cues" }
-  "\nReached {reached} of {outcomes.size} {noun}.\n{shortfalls(show, outcomes)}"
+  "\nReached {reached} of {outcomes.size} {noun}.\n{shortfalls(show, outcomes, warnings)}"
 }
 
 // The summary's lines that name a cue.
-pub fn shortfalls(show: Show, outcomes: [Outcome]) -> Text {
-  require outcomes.size == show.cues.size
-  claim result.bytes == roll_call(show.cues, outcomes, outcomes.size)
+pub fn shortfalls(show: Show, outcomes: [Outcome], warnings: [Warning]) -> Text {
+  require outcomes.size == show.cues.size, warnings.all(warning => warning.cue < show.cues.size)
+  claim result.bytes
+    == roll_call(show.cues, outcomes, outcomes.size)
+      + warning_lines(show.cues, warnings, warnings.size)
 
   var text = ""
   for cue, outcome in outcomes {
@@ -61,6 +68,16 @@ pub fn shortfalls(show: Show, outcomes: [Outcome]) -> Text {
       :late(_) => text.add("Late for cue {title(show, cue)}\n")
       :missed => text.add("Missed cue {title(show, cue)}\n")
       :no_plan(_) => text.add("No plan for cue {title(show, cue)}\n")
+    }
+  }
+
+  for done, warning in warnings {
+    invariant text.bytes
+      == roll_call(show.cues, outcomes, outcomes.size) + warning_lines(show.cues, warnings, done)
+
+    place = "at {in_kpa(warning.stop)} in cue {title(show, warning.cue)}"
+    match warning.risk {
+      :unrounded => text.add("Unrounded stop {place}\n")
     }
   }
 
@@ -84,6 +101,17 @@ spec fn roll_call(cues: [Cue], outcomes: [Outcome], count: Int) -> [u8] {
     :late(_) => "Late for cue {count}: {cues[count - 1].name}\n".bytes
     :missed => "Missed cue {count}: {cues[count - 1].name}\n".bytes
     :no_plan(_) => "No plan for cue {count}: {cues[count - 1].name}\n".bytes
+  }
+}
+
+// A line for each of the first `count` warnings, with its stop, and its cue's number and name.
+spec fn warning_lines(cues: [Cue], warnings: [Warning], count: Int) -> [u8] {
+  require 0 <= count <= warnings.size, every warning in warnings { warning.cue < cues.size }
+
+  if count == 0 { return [] }
+  Warning { risk, stop, cue } = warnings[count - 1]
+  warning_lines(cues, warnings, count - 1) + match risk {
+    :unrounded => "Unrounded stop at {in_kpa(stop)} in cue {cue + 1}: {cues[cue].name}\n".bytes
   }
 }
 
