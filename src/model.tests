@@ -140,11 +140,18 @@ fn is_safe(divers: Cast, limit: Int, sunk: Mask, plan: [Int], wanted: Mask) -> B
 // The summary's lines about stops, for a show whose cues had these plans. A cue with no plan has an
 // empty one.
 pub fn warnings(tonight: Show, plans: [List<Int>]) -> Text {
-  var text = ""
+  var text = "", sunk: Mask = 0
   for i, plan in plans {
     for stop in plan {
       place = "at {F64(stop) / 1000.0} in cue {i + 1}: {tonight.cues[i].name}\n"
       if stop / tonight.step * tonight.step != stop { text.add("Unrounded stop {place}") }
+
+      // A diver is moved by this stop, and wouldn't be by one that fell a pascal short.
+      (before, after) = (sunk, sunk_after(tonight.divers, sunk, [stop]))
+      barely_sunk = after & ~before & ~sunk_after(tonight.divers, before, [stop - 1])
+      barely_risen = before & ~after & sunk_after(tonight.divers, before, [stop + 1])
+      if barely_sunk | barely_risen != 0 { text.add("No margin {place}") }
+      sunk = after
     }
   }
 
