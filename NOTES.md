@@ -20,7 +20,7 @@ None.
     to.
 11. A show with no `round` line, or with `round 0.001`, has none of its stops changed.
 12. Before rounding, a threshold that would move no diver never narrows a stop's margin.
-13. Every unrounded stop is named, and no other is.
+13. Every unrounded stop and every stop with no margin is named, and no other is.
 
 ## Other rules that a user would notice
 - A cue places every diver. There's no "anywhere" mark, and no limit on cues.
@@ -39,6 +39,8 @@ None.
   its other side, or else stays as it was. So rounding never costs a cue or adds a change.
 - The summary names each stop that isn't a multiple of the step. The show isn't refused, and the fewest
   changes come before the regulator's steps.
+- With or without `round`, it also names each stop that's exactly where a floating diver sinks or a
+  sunken one rises. A stop gets one line of each kind at most, "Unrounded" first.
 - Lines about stops follow all the "Late" and "No plan" lines, in the order of the stops, and don't
   change the exit code. "Hold still" has no stop, so it gets no such line, wherever the piston is.
 - A show may have one `round` line, anywhere, from 0.001 to 1000. It may be more than the limit.

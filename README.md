@@ -106,15 +106,22 @@ rounded stops, so the plans, the pictures, the schedule and all the times follow
 thresholds and the tank's limit aren't rounded.
 
 **Rounding never passes the limit or costs a cue.** If the nearest multiple would, the stop goes to
-the multiple on its other side. If that won't do either, the stop stays unrounded, and the summary
-names it.
+the multiple on its other side. If that won't do either, the stop stays unrounded.
+
+## Risky stops
+The summary ends by naming each stop that would be risky in a real tank, in the order of the stops.
+These lines don't change the exit code.
 
 ```text
 Unrounded stop at 6.15 in cue 1: Dive
+No margin at 4 in cue 2: Solo
 ```
 
-A rounded stop may land right on a threshold. A diver is slow to get going there, and a real one has
-no margin for error.
+- **An unrounded stop** isn't a multiple of the step. Don't round it by hand, since that may pass the
+  limit or lose the cue.
+- **A stop with no margin** is exactly where a floating diver sinks or a sunken one rises. The diver is
+  slow to get going there, and a slightly stiffer one would never move. Rounding can put a stop there,
+  and so can a threshold that's within a pascal of another, of 0 or of the limit.
 
 ## How it works
 - **The search** (src/planner.stet) is breadth first over bit masks. It runs backward from the cue, so
@@ -124,6 +131,7 @@ no margin for error.
 - **The simulation** (src/lane.stet, src/tank.stet) follows Boyle's law at 50 ticks a second, in
   integers. It shares no tables with the search, and it alone decides whether a cue was reached.
 - **The timing** (src/dance.stet) tries a due cue's plan in a copy of the tank, to see how long it takes.
+- **The warnings** (src/lookout.stet) come from watching the simulated piston and divers.
 - **The longer proofs** are in src/proofs/.
 
 A thousand random cues for 64 divers take about 3 seconds, or 7 with pictures, in under 20 MB. That's
@@ -168,6 +176,12 @@ those definitions.
   of each one that was late or wasn't reached.
 - Once a show has been read, and unless output is lost, the exit code is 0 if all of its cues could
   be reached and none was late, and 1 if not.
+
+**The risky stops**
+- A move gets an "Unrounded" warning just if its stop isn't a multiple of the step, and then a "No
+  margin" one just if a simulated diver's threshold for leaving its place is exactly there.
+- The summary ends with a line for each warning, in order. That every move is checked, with the show's
+  step, and that its warnings are passed on to the summary, is only tested.
 
 **The timing,** by the simulation's clock
 - A cue with a due time and a plan is either reached at exactly that tick, or is late. If it's late,

@@ -2,8 +2,9 @@
 import ./dance { Event }
 import ./pressure { Pressure, Step }
 import ./tank { Tank }
+import ./thresholds { tipping_point }
 
-pub type Risk = unrounded
+pub type Risk = unrounded | no_margin
 
 // `cue` is a position among the show's cues.
 pub data Warning { risk: Risk, stop: Pressure, cue: Size }
@@ -21,13 +22,22 @@ pub fn Lookout.follow(edit self, event: Event, tank: Tank) {
   claim @warnings == old @warnings + if event is :moves(stop) { @due_for(stop, tank) } else { [] }
 
   if event is :begins(cue, _, _) { @cue = cue }
-  if event is :moves(stop) {
-    if stop % @step != 0 {
-      @warnings.push(Warning { risk: :unrounded, stop, cue: @cue })
-    }
+  :moves(stop) = event else return
+  if stop % @step != 0 {
+    @warnings.push(Warning { risk: :unrounded, stop, cue: @cue })
+  }
+
+  if tank.lanes.any(
+    lane => stop == if lane.is_sunk() { lane.diver.rises_at } else { lane.diver.sinks_at }
+  ) {
+    @warnings.push(Warning { risk: :no_margin, stop, cue: @cue })
   }
 }
 
-spec fn Lookout.due_for(self, stop: Pressure, _tank: Tank) -> [Warning] {
-  if stop % @step != 0 { [Warning { risk: :unrounded, stop, cue: @cue }] } else { [] }
+// The warnings that a stop calls for, as the piston of this tank sets off for it.
+spec fn Lookout.due_for(self, stop: Pressure, tank: Tank) -> [Warning] {
+  is_rounded = stop / @step * @step == stop
+  has_margin = every lane in tank.lanes { stop != tipping_point(lane.diver, lane.is_sunk()) }
+  (if is_rounded { [] } else { [Warning { risk: :unrounded, stop, cue: @cue }] })
+    + if has_margin { [] } else { [Warning { risk: :no_margin, stop, cue: @cue }] }
 }

@@ -78,6 +78,7 @@ pub fn shortfalls(show: Show, outcomes: [Outcome], warnings: [Warning]) -> Text 
     place = "at {in_kpa(warning.stop)} in cue {title(show, warning.cue)}"
     match warning.risk {
       :unrounded => text.add("Unrounded stop {place}\n")
+      :no_margin => text.add("No margin {place}\n")
     }
   }
 
@@ -112,6 +113,7 @@ spec fn warning_lines(cues: [Cue], warnings: [Warning], count: Int) -> [u8] {
   Warning { risk, stop, cue } = warnings[count - 1]
   warning_lines(cues, warnings, count - 1) + match risk {
     :unrounded => "Unrounded stop at {in_kpa(stop)} in cue {cue + 1}: {cues[cue].name}\n".bytes
+    :no_margin => "No margin at {in_kpa(stop)} in cue {cue + 1}: {cues[cue].name}\n".bytes
   }
 }
 
