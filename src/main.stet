@@ -96,6 +96,11 @@ fn present(tonight: Show, options: Options, add: fn([u8]) fails io.Error) -> Boo
   claim before report.shortfalls(shown, outcomes, _) { are_the_outcomes(tonight, shown, outcomes) }
   claim if succeeds { report.shortfalls returned _ }
   claim if succeeds and not options.schedule { report.summary returned _ }
+  claim if succeeds and options.schedule {
+    after report.shortfalls(_) returned lines {
+      lines.is_empty() or any Stderr.write(written) returned :done { written == lines.bytes }
+    }
+  }
 
   outcomes = if options.schedule { tabulate(tonight, add) } else { narrate(tonight, options, add) }
   outcomes.all(outcome => outcome is :reached)
@@ -162,6 +167,11 @@ fn main() -> u8 {
   }
 
   claim every show.parse(_) failed _ { result == 2 }
+
+  // Exit code 0 or 1 means that nothing was lost, on standard error either.
+  claim if result <= 1 and show.parse returned _ {
+    every Stderr.write(_) returned answer { answer is :done }
+  }
 
   options = cli.read<Options>("divers") catch e { return cli.report(e) }
   source = read_source(options.file) catch e { return complain(bad_input, "{e}") }
