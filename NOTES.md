@@ -21,6 +21,7 @@ None.
 11. A show with no `round` line, or with `round 0.001`, has none of its stops changed.
 12. Before rounding, a threshold that would move no diver never narrows a stop's margin.
 13. Every unrounded stop and every stop with no margin is named, and no other is.
+14. Exit code 0 or 1 means that nothing was lost.
 
 ## Other rules that a user would notice
 - A cue places every diver. There's no "anywhere" mark, and no limit on cues.
@@ -65,6 +66,8 @@ None.
 - A wait or a hold adds no strip of stills, and takes real time only with `--live`.
 - `--schedule` prints only a row for each pressure change, so "hold still" has none. The summary's
   lines that name a cue go to standard error. It can't be used with `--quiet` or `--live`.
+- If `--schedule` can't write one of those lines, it exits with 3, after printing the whole table. If
+  there are none, standard error doesn't matter.
 - A show needs one limit and at least one diver, and may have no cues. Divers come before cues, and
   no two have the same name, ignoring case. A diver may sink above the limit.
 - `#` starts a comment only at the start of a line. Names can't have control characters.

@@ -33,7 +33,7 @@ Cue 1: Ebb  vv^^^
 above each diver fades up (`·`, `+`, `*`) while the diver is where the cue wants it.
 
 It exits with 0 if every cue was reached and none was late, 1 if not, 2 for a bad show or command
-line, and 3 if output was lost.
+line, and 3 if output was lost. That includes the lines that `--schedule` sends to standard error.
 
 ## Writing a show
 The show comes from the named file, or else standard input.
@@ -176,6 +176,8 @@ those definitions.
   of each one that was late or wasn't reached.
 - Once a show has been read, and unless output is lost, the exit code is 0 if all of its cues could
   be reached and none was late, and 1 if not.
+- It's 3 if writing standard output fails. It's 0 or 1 only if no write to standard error failed, and
+  `--schedule` wrote all its lines about cues there.
 
 **The risky stops**
 - A move gets an "Unrounded" warning just if its stop isn't a multiple of the step, and then a "No

@@ -127,8 +127,9 @@ fn tabulate(tonight: Show, add: fn([u8]) fails io.Error) -> List<Outcome> {
     if event is :moves(goal) { add(schedule.row(tank, goal, lookout.cue)) }
   })
 
-  for line in report.shortfalls(tonight, outcomes, lookout.warnings).lines() {
-    io.print_error(line)
+  lines = report.shortfalls(tonight, outcomes, lookout.warnings)
+  if not lines.is_empty() and Stderr.write(lines) is :failed(reason) {
+    fail io.error("standard error", reason)
   }
 
   outcomes
