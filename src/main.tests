@@ -109,6 +109,41 @@ test "in any terminal, a live tank is drawn once, and is whole or says that it i
   })
 }
 
+// The terminal takes this size at this time from the start of the show.
+data Resize { time: Duration, columns: tui.Dimension, rows: tui.Dimension }
+
+// This waits until 2.8 s, dives until 4 s and holds until 6 s.
+const timed_dive = "limit 1\ndiver Ann sinks 0.2 rises 0.1\ncue v Dive\ndue 4\nhold 2"
+
+// Plays the timed dive in a terminal that starts at 80 by 24. Returns all that has been left on its
+// screen, or has scrolled off it.
+fn watch_resized(resizes: [Resize]) -> Text {
+  start = Clock.monotonic()
+  process = start_command("--live", piped_input: timed_dive.bytes, has_terminal: true)
+  var pane = tui.Pane.new(80, 24, 1000), seen = 0
+  for resize in resizes {
+    _ = tasks.sleep(start + resize.time - Clock.monotonic())
+    output = process.terminal_output()
+    _ = pane.push(output.bytes[seen..])
+    seen = output.size
+    pane.resize(resize.columns, resize.rows)
+    process.resize(resize.columns, resize.rows)
+  }
+
+  expect process.wait_for_exit(1m) == 0
+  _ = pane.push(process.terminal_output().bytes[seen..])
+  pane.resize(160, 500)
+  pane.frame(0).text()
+}
+
+test "shrinking the terminal in a wait, a cue or a hold leaves one old picture" with scenarios {
+  with_tool(() => {
+    shown = watch_resized([Resize { time: each(0.5s, 3s, 5s), columns: 80, rows: 12 }])
+    expect shown.count("━┳━") == 3 and shown.count("╰") == 3  // The cue and its hold have one each.
+    expect shown.contains("6.0 s  0.6 kPa\n  Held until 6.0 s.")
+  })
+}
+
 test "cues with no plan are named, and the show goes on" with scenarios {
   tangle = """
     limit 6
