@@ -144,6 +144,38 @@ test "shrinking the terminal in a wait, a cue or a hold leaves one old picture" 
   })
 }
 
+type AnyRows = Int where 1 <= it <= 30
+type Pause = Int where 0 <= it <= 1400  // in milliseconds
+
+test "however the terminal is resized, each change leaves at most one old picture" (
+  changes: List<(Pause, Columns, AnyRows)>,
+) with scenarios {
+  var resizes = List<Resize>()
+  for (pause, columns, rows) in changes.first_items(4) {
+    time = (resizes.last()?.time else 0.1s) + Duration.from_ms(pause)
+    resizes.push(Resize { time, columns, rows })
+  }
+
+  with_tool(() => {
+    shown = watch_resized(resizes)
+    for part in ["━┳━", "│~", "╰", " s  ", "Cut off"] {
+      expect shown.count(part) <= 2 + resizes.size
+    }
+
+    // No words were drawn over, and the last picture is whole, or says that it isn't.
+    expect ["Starts at", "Reached at", "Held until"].all(words => shown.count(words) == 1)
+    (before, _) = shown.cut_text("\n  Held until")
+    lines = before.lines()
+    rows = resizes.last()?.rows else 24
+    if rows >= 8 {
+      picture = lines.last_items(min(rows - 1, 16))
+      expect picture[0] == "    *   ━┳━" and picture.last() == "  6.0 s  0.6 kPa"
+    } else if rows > 1 {
+      expect lines[lines.size - 1].starts_with("  Cut off")
+    }
+  })
+}
+
 test "cues with no plan are named, and the show goes on" with scenarios {
   tangle = """
     limit 6
