@@ -77,5 +77,7 @@ None.
 - Stills fit in 80 columns for up to 35 divers. A wider tank is printed whole.
 - `--live` keeps to the real time since the show began. If it's held up, it hurries to catch up.
 - `--live` says "Reached at" as it happens, and plays the hold in a new picture below that line.
-- `--live` measures the terminal as each cue or hold begins. It draws a shallower tank in under 17
-  rows, and needs at least 8. A tank that's too wide is cut off on the right, and its caption says so.
+- `--live` measures the terminal for each frame, and starts a new picture after any change of size.
+  The old one stays behind, and so may stray lines from typing or suspending.
+- It draws a shallower tank in under 17 rows. A tank is cut off at the bottom in under 8, and on the
+  right if it's too wide, and its caption says so. A terminal with one row gets no picture.

@@ -32,6 +32,8 @@ Cue 1: Ebb  vv^^^
 `O` is a diver with a full bubble, `o` one that's squeezed enough to sink, and `:` its wake. The lamp
 above each diver fades up (`·`, `+`, `*`) while the diver is where the cue wants it.
 
+If you resize the terminal during `--live`, the show goes on in a new picture that fits.
+
 It exits with 0 if every cue was reached and none was late, 1 if not, 2 for a bad show or command
 line, and 3 if output was lost. That includes the lines that `--schedule` sends to standard error.
 
@@ -213,7 +215,7 @@ those definitions.
   fade at theirs.
 - Reading a show, drawing the tank, and putting each cue's plan, times and outcome into words.
   Generated shows go through the whole tool, and what it prints is compared with a plain model.
-- Timing changes no plan, and `--live` keeps to real time.
+- Timing changes no plan, and `--live` keeps to real time and fits a terminal that's resized.
 
 The plain model is in src/model.tests. test/largest.py also replays plans for 64 divers, and times a
 show that lasts a thousand days.

@@ -16,35 +16,50 @@ const wrap_on = "\u{1b}[?7h"
 const clear_line = "\u{1b}[2K"
 
 // Each cue has its own Screen, and so does its hold, so that the last frame stays in view.
-pub type Screen { columns: Int?, water_rows: picture.Rows, lines_drawn: Size = 0 }
+pub type Screen { terminal: Terminal.size = :unknown, lines_drawn: Size = 0 }
 
-// The cursor can't go back over lines that have scrolled away, so a frame has to fit the terminal.
-pub fn Screen.new(terminal: Terminal.size) -> Screen {
-  match terminal {
-    :ok(columns, rows) => Screen {
-      columns,
-      water_rows: (rows - other_rows).clamp(least_water_rows, most_water_rows),
-    }
-    :unknown => Screen { columns: none, water_rows: most_water_rows }
-  }
-}
+pub fn Screen.new() -> Screen { Screen {} }
 
 pub fn is_frame_due(tank: Tank) -> Bool { tank.ticks % ticks_per_frame == 0 }
 
-pub fn Screen.frame(edit self, tank: Tank) -> Text {
-  var text = if @lines_drawn == 0 { "\n" } else { "\u{1b}[{@lines_drawn}A" }
-  var lines = picture.draw(tank, @water_rows)
+// `terminal` is the size that the terminal has now.
+pub fn Screen.frame(edit self, tank: Tank, terminal: Terminal.size) -> Text {
+  // A terminal that's resized may scroll or rewrap its lines, so the old picture is left behind.
+  if terminal != @terminal { self = Screen { terminal } }
 
-  // With wrapping off, a line's last character still lands in the last column. So a tank that's cut
-  // off keeps its right wall, and would pass for a smaller one.
-  width = margin.size + picture.widest_line(lines)
-  if @columns is some(columns) and width > columns {
-    lines[lines.size - 1].insert(0, "Cut off: the tank needs {width} columns.  ")
+  lines = match terminal {
+    :ok(columns, rows) => draw_to_fit(tank, columns, rows)
+    :unknown => picture.draw(tank, most_water_rows)
   }
 
+  if lines.is_empty() { return "" }
+  var text = if @lines_drawn == 0 { "\n" } else { "\u{1b}[{@lines_drawn}A" }
   text.add(wrap_off)
   for line in lines { text.add("{clear_line}{margin}{line}\n") }
   text.add(wrap_on)
   @lines_drawn = lines.size
   text
+}
+
+// The cursor can't go back over lines that have scrolled away, so a frame has to fit the terminal,
+// with a row to spare for the cursor.
+fn draw_to_fit(tank: Tank, columns: Int, rows: Int) -> List<Text> {
+  if rows <= 1 { return [] }
+  var lines = picture.draw(tank, (rows - other_rows).clamp(least_water_rows, most_water_rows))
+  var needs = List<Text>()
+
+  // With wrapping off, a line's last character still lands in the last column. So a tank that's cut
+  // off keeps its right wall, and would pass for a smaller one.
+  width = margin.size + picture.widest_line(lines)
+  if width > columns { needs.push("{width} columns") }
+  if lines.size >= rows {
+    needs.push("{lines.size + 1} rows")
+    lines.remove_range(rows - 2, lines.size - 1)  // The caption stays.
+  }
+
+  if not needs.is_empty() {
+    lines[lines.size - 1].insert(0, "Cut off: the tank needs {needs.join(" and ")}.  ")
+  }
+
+  lines
 }

@@ -49,7 +49,7 @@ type View = hidden | stills(Film) | animated(Screen, began: MonotonicTime)
 fn View.new(options: Options, tonight: Show) -> View {
   if options.quiet { return :hidden }
   if options.live {
-    :animated(Screen(Terminal.size(:output)), Clock.monotonic())
+    :animated(Screen(), Clock.monotonic())
   } else {
     :stills(Film(Tank(tonight.divers, tonight.limit)))
   }
@@ -64,7 +64,7 @@ fn View.follow(edit self, event: Event, tank: Tank, add: fn([u8]) fails io.Error
       :settles => add(film.develop(tank))
     }
     :animated(screen, began) => match event {
-      :begins(_, _, _) | :ends(_, _) => screen = Screen(Terminal.size(:output))
+      :begins(_, _, _) | :ends(_, _) => screen = Screen()
       :waits(until) => {
         var still = copy tank
         while still.ticks < until {
@@ -86,7 +86,7 @@ fn View.follow(edit self, event: Event, tank: Tank, add: fn([u8]) fails io.Error
 fn animate(edit screen: Screen, began: MonotonicTime, tank: Tank, add: fn([u8]) fails io.Error) {
   time_left = began + seconds.tick_time * tank.ticks - Clock.monotonic()
   if time_left > 0s { _ = tasks.sleep(time_left) }
-  add(screen.frame(tank))
+  add(screen.frame(tank, Terminal.size(:output)))
 }
 
 // Returns true if every cue was reached, and none was late.
