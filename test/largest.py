@@ -40,11 +40,21 @@ def check(divers, limit, cue_count, options, step=None):
     assert len(plans) == cue_count
     places = ["^"] * len(divers)
     stops = []
-    for marks, plan in zip(cues, plans):
+    summary = f"Reached {cue_count} of {cue_count} cues.\n"
+    for number, (marks, plan) in enumerate(zip(cues, plans), 1):
         for kpa in re.findall(r"to (\d+(?:\.\d+)?)", plan):
             pressure = round(float(kpa) * 1000)
             assert 0 <= pressure <= limit
             stops.append(pressure)
+            thresholds = [s if place == "^" else r for place, (s, r) in zip(places, divers)]
+            if step is None:
+                below = max(edge for edge in [0, *thresholds] if edge <= pressure)
+                above = min(edge for edge in [limit, *thresholds] if edge >= pressure)
+                assert pressure == min((below + above) // 2, max(divers)[0] + 500)
+            elif pressure % step != 0:
+                summary += f"Unrounded stop at {kpa} in cue {number}: Random\n"
+            if pressure in thresholds:
+                summary += f"No margin at {kpa} in cue {number}: Random\n"
             for i, (sinks_at, rises_at) in enumerate(divers):
                 if pressure >= sinks_at:
                     places[i] = "v"
@@ -52,7 +62,7 @@ def check(divers, limit, cue_count, options, step=None):
                     places[i] = "^"
         assert "".join(places) == marks
 
-    assert output.endswith(f"Reached {cue_count} of {cue_count} cues.\n")
+    assert output.endswith(summary)
     return stops
 
 
