@@ -1,7 +1,9 @@
 # Notes
 
 ## Open questions
-None.
+- If two divers that move together have thresholds a pascal apart, should the piston stop on one of
+  those? The ticket could be read that way, since it would be the nearest stop. For now it goes on to
+  a stop with margin, as it always has. So two that rise at 3 and 3.001 are eased to 1.5, and not to 3.
 
 ## Rules that must always hold
 1. The pressure never goes over the tank's limit, not even for one tick.

@@ -178,8 +178,8 @@ those definitions.
   of each one that was late or wasn't reached.
 - Once a show has been read, and unless output is lost, the exit code is 0 if all of its cues could
   be reached and none was late, and 1 if not.
-- It's 3 if writing standard output fails. It's 0 or 1 only if no write to standard error failed, and
-  `--schedule` wrote all its lines about cues there.
+- It's 0 or 1 only if no write to standard output or standard error failed. With `--schedule`, all the
+  summary's lines about cues were then written to standard error.
 
 **The risky stops**
 - A move gets an "Unrounded" warning just if its stop isn't a multiple of the step, and then a "No
@@ -215,7 +215,8 @@ those definitions.
   fade at theirs.
 - Reading a show, drawing the tank, and putting each cue's plan, times and outcome into words.
   Generated shows go through the whole tool, and what it prints is compared with a plain model.
+- `--schedule` prints its whole table and exits with 3 if its lines on standard error are lost.
 - Timing changes no plan, and `--live` keeps to real time and fits a terminal that's resized.
 
-The plain model is in src/model.tests. test/largest.py also replays plans for 64 divers, and times a
-show that lasts a thousand days.
+The plain model is in src/model.tests. test/largest.py also replays plans and warnings for 64
+divers, and times a show that lasts a thousand days.
