@@ -42,6 +42,7 @@ pub fn Planner.plan(self, pressure: Pressure, sunk: Mask, wanted: Mask) -> List<
   milestones = try @search(proof_only(pressure), sunk, wanted)
   var plan = List<Pressure>(), pressure_now = pressure, sunk_now = sunk
   for done, milestone in milestones {
+    // Each milestone takes one stop, so the plan is as short as the search found.
     invariant plan.size == done and are_within(plan, @limit)
     invariant are_good_stops(@divers, @limit, sunk, plan)
     invariant reaches(@divers, sunk, plan, sunk_now)
@@ -121,6 +122,8 @@ fn Planner.search(self, start: ProofOnly<Int>, sunk: Mask, wanted: Mask) -> List
     if (sunk ^ wanted) & node.open == 0 {
       proof none_is_shorter(self, start, sunk, queue, wanted)
       milestones = queue.milestones()
+
+      // The links from here to the cue are a plan that the piston can follow.
       proof links_can_be_followed(self, queue, sunk, milestones, wanted)
       return milestones
     }

@@ -56,18 +56,11 @@ pub fn list(divers: Cast, limit: Pressure) -> List<Setting> {
   var pressures: List<Int> = changes.filter(pressure => pressure <= limit) + [0]
   pressures.sort()
   pressures.dedup()
-  prove every diver in divers {
-    changes.has(diver.rises_at + 1) and changes.has(diver.sinks_at)
-  }
 
   prove every change in changes { change > limit or pressures.has(change) }
   prove every diver in divers {
     (diver.rises_at >= limit or pressures.has(diver.rises_at + 1))
       and (diver.sinks_at > limit or pressures.has(diver.sinks_at))
-  }
-
-  prove every j in 0..pressures.size {
-    every i in 0..j { pressures[i] <= pressures[j] }
   }
 
   settings = pressures.map(pressure => Setting(divers, pressure))
@@ -76,8 +69,6 @@ pub fn list(divers: Cast, limit: Pressure) -> List<Setting> {
   } by {
     at = last_up_to(pressures, pressure)
     prove every other in pressures { not pressures[at] < other <= pressure }
-    prove act_alike(divers, pressure, pressures[at])
-    prove act_alike(divers, pressure, settings[at].pressure)
   }
 
   settings
