@@ -32,7 +32,8 @@ Cue 1: Ebb  vv^^^
 `O` is a diver with a full bubble, `o` one that's squeezed enough to sink, and `:` its wake. The lamp
 above each diver fades up (`·`, `+`, `*`) while the diver is where the cue wants it.
 
-If you resize the terminal during `--live`, the show goes on in a new picture that fits.
+Choose at most one of those three options. If you resize the terminal during `--live`, the show goes on
+in a new picture that fits.
 
 It exits with 0 if every cue was reached and none was late, 1 if not, 2 for a bad show or command
 line, and 3 if output was lost. That includes the lines that `--schedule` sends to standard error.
@@ -56,9 +57,10 @@ cue v^ Ann's reply
 A diver sinks at its first pressure or above, and rises at its second or below. Every arrangement is
 possible if the pairs nest like these two, one inside the next, and the limit lets them all sink.
 
-Each stop is halfway between two thresholds that would move a diver from where it is by then, counting
-0 and the limit as thresholds. So it doesn't matter where a floating diver rises, or a sunken one
-sinks. The piston goes at most 0.5 kPa past the highest threshold of any diver.
+## Choosing a stop
+Each stop is halfway between two neighboring edges. An edge is 0, the limit, or a threshold that would
+move a diver from where it is by then. So it doesn't matter where a floating diver rises, or a sunken
+one sinks. The piston goes at most 0.5 kPa past the highest threshold of any diver.
 
 ## Timing a show
 Two more lines apply to the nearest cue above them, in either order. Both take seconds from 0 to

@@ -58,8 +58,8 @@ fn distances_by(divers: Cast, pressures: [Int], start: Mask) -> Map<Mask, Int> {
   found
 }
 
-// Where NOTES.md says that the piston stops, for each run of whole pressures that would take the
-// divers from `sunk` to one arrangement.
+// Where the piston stops, for each run of whole pressures that would take the divers from `sunk` to
+// one arrangement. See "Choosing a stop" in README.md and NOTES.md.
 fn stops(divers: Cast, limit: Int, sunk: Mask) -> List<Int> {
   var edges: List<Int> = [0, limit]
   for lane, diver in divers {
@@ -108,7 +108,7 @@ pub fn gentlest_plan(
 }
 
 // Rounds each stop to the nearest multiple, unless that plan would pass the limit or leave the
-// divers somewhere else. Then it does what NOTES.md says.
+// divers somewhere else. Then it goes a stop at a time, as "Rounding a plan" in NOTES.md says.
 pub fn rounded_plan(divers: Cast, limit: Int, step: Int, sunk: Mask, plan: [Int]) -> List<Int> {
   wanted = sunk_after(divers, sunk, plan)
   var rounded = plan.map(stop => close_multiples(stop, step)[0])

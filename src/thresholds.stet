@@ -48,7 +48,7 @@ pub spec fn can_rest(divers: [Diver], sunk: Mask, pressure: Int) -> Bool {
   }
 }
 
-// Rule 6: the plan reaches the arrangement within the limit, and nothing shorter does.
+// The plan reaches the arrangement within the limit, and nothing shorter does.
 pub spec fn is_shortest(
   divers: [Diver],
   limit: Int,

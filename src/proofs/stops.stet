@@ -1,4 +1,4 @@
-// Why halfway across a gap is where NOTES.md says, and has the widest margin.
+// Why the middle of a gap is halfway between two neighboring edges, and has the widest margin.
 part of stops
 
 // `below` is the last edge of a diver that the pressure leaves sunk, and `above` is the first of
