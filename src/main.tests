@@ -6,13 +6,8 @@ import ./model {
   Level, Routine, crowded_cast, distances, gentlest_plan, rounded_plan, routines, sunk_after,
   warnings,
 }
-
-const duet = """
-  limit 10
-  diver Ann sinks 4 rises 3
-  diver Bo sinks 5.5 rises 1
-  cue ^v Bo's solo
-  """
+import ./scenes/samples { ann_and_bo, duet, punctual_show, rushed_show, schedule_header }
+import ./scenes/tool { run_quietly, with_tool }
 
 const duet_report = """
   Pressures are in kPa. The tank's limit is 10.
@@ -28,10 +23,6 @@ const duet_report = """
   Reached 1 of 1 cue.
 
   """
-
-fn with_tool(scene: fn()) {
-  scenarios.run(main, autostart: false, files: [("duet", duet)], scene)
-}
 
 fn refusal(message: Str) -> CommandResult {
   CommandResult { exit_code: 2, stderr: "divers: {message}\n" }
@@ -208,14 +199,6 @@ test "cues with no plan are named, and the show goes on" with scenarios {
   })
 }
 
-const ann_and_bo = "limit 10\ndiver Ann sinks 4 rises 3\ndiver Bo sinks 5.5 rises 1\n"
-
-// Runs a show with --quiet. The result leaves out the limit and the list of divers.
-fn run_quietly(source: Str) -> CommandResult {
-  run = run_command("--quiet", input: source)
-  CommandResult { ..run, stdout: run.stdout.split_text("\n\n").list()[2..].join("\n\n") }
-}
-
 test "a hold puts off the next cue, and even a day's takes no time to print" with scenarios {
   source = "{ann_and_bo}cue ^v Solo\nhold 5\ncue v^ Reply\nhold 86400\ncue ^^ Bow\nhold 0\n"
   stdout = """
@@ -245,20 +228,6 @@ test "a hold puts off the next cue, and even a day's takes no time to print" wit
   })
 }
 
-const punctual_show = """
-  limit 10
-  diver Ann sinks 4 rises 3
-  diver Bo sinks 5.5 rises 1
-  cue ^v Solo
-  due 20
-  hold 4.5
-  cue v^ Reply
-  hold 3
-  # On the last chord.
-  due 45.5
-  cue ^^ Bow
-  """
-
 test "a cue waits, so as to be reached at its due time" with scenarios {
   stdout = """
     Cue 1: Solo  ^v
@@ -284,23 +253,6 @@ test "a cue waits, so as to be reached at its due time" with scenarios {
     expect run_quietly(punctual_show) == CommandResult { stdout }
   })
 }
-
-const rushed_show = """
-  limit 6
-  diver Limpet sinks 3 rises 1
-  diver Manta sinks 4 rises 2
-  cue vv Duet
-  due 10
-  hold 8
-  cue v^ Limpet alone
-  due 20
-  hold 2
-  cue ^v Manta alone
-  due 21
-  hold 60
-  cue ^^ Bow
-  due 30
-  """
 
 test "a late cue is named, and a cue with no plan takes no time" with scenarios {
   stdout = """
@@ -412,8 +364,6 @@ test "a live show that has been held up still lands on its due time" with scenar
   })
 }
 
-const header = "start_s,end_s,from_kpa,to_kpa,cue\n"
-
 test "the schedule has a row for each pressure change" with scenarios {
   stdout = """
     start_s,end_s,from_kpa,to_kpa,cue
@@ -427,9 +377,10 @@ test "the schedule has a row for each pressure change" with scenarios {
   with_tool(() => {
     scenarios.write_file("tonight.show", punctual_show)
     expect run_command("--schedule tonight.show") == CommandResult { stdout }
-    expect run_command("--schedule duet").stdout == "{header}0.00,1.20,0,6,1\n5.70,6.50,6,2,1\n"
+    expect run_command("--schedule duet").stdout
+      == "{schedule_header}0.00,1.20,0,6,1\n5.70,6.50,6,2,1\n"
     expect run_command("--schedule", input: "{ann_and_bo}cue ^^ Still")
-      == CommandResult { stdout: header }
+      == CommandResult { stdout: schedule_header }
   })
 }
 
@@ -746,7 +697,7 @@ test "a stop that couldn't be rounded is named, and the show isn't refused" with
   with_tool(() => {
     expect run_quietly(dive) == CommandResult { stdout }
     expect run_command("--schedule", input: solo) == CommandResult {
-      stdout: "{header}0.00,0.56,0,2.8,1\n",
+      stdout: "{schedule_header}0.00,0.56,0,2.8,1\n",
       stderr: "Unrounded stop at 2.8 in cue 1: Solo\n",
     }
   })
@@ -964,7 +915,12 @@ test "the times in the report and the schedule are the model's, and timing chang
   cue_lines = cues.map(cue => "cue {mark(cue.is_ann_down)}{mark(cue.is_bo_down)} Take\n")
   untimed = cast + cue_lines.join("")
 
-  var source = cast, times = List<Text>(), rows: Text = header, named = "", now = 0, last_due = -5
+  var source = cast
+  var times = List<Text>()
+  var rows: Text = schedule_header
+  var named = ""
+  var now = 0
+  var last_due = -5
   var plans = List.filled(cues.size, List<Int>())
   for i, routine in routines(show.parse(untimed)) {
     soonest = now + (routine?.ticks else 0)
