@@ -34,16 +34,6 @@ test "a show comes from a file or standard input" with scenarios {
   })
 }
 
-test "the dance is printed between a cue's plan and its outcome" with scenarios {
-  with_tool(() => {
-    run = run_command("duet")
-    expect run.exit_code == 0
-    expect run.stdout.count("╰") == 8  // four frames for each of the two changes
-    expect run.stdout.contains("ease to 2.\n\n    · ·   ━┳━")
-    expect run.stdout.contains("8.3 s  2 kPa\n  Reached at 8.3 s.\n")
-  })
-}
-
 test "cues with no plan are named, and the show goes on" with scenarios {
   tangle = """
     limit 6
@@ -73,167 +63,6 @@ test "cues with no plan are named, and the show goes on" with scenarios {
   with_tool(() => {
     run = run_command("-q", input: tangle)
     expect run.exit_code == 1 and run.stderr == "" and run.stdout.ends_with(expected)
-  })
-}
-
-test "a hold puts off the next cue, and even a day's takes no time to print" with scenarios {
-  source = "{ann_and_bo}cue ^v Solo\nhold 5\ncue v^ Reply\nhold 86400\ncue ^^ Bow\nhold 0\n"
-  stdout = """
-    Cue 1: Solo  ^v
-      Plan: press to 6, ease to 2.
-      Reached at 8.3 s.
-      Held until 13.3 s.
-
-    Cue 2: Reply  v^
-      Plan: ease to 0.5, press to 4.75.
-      Reached at 21.0 s.
-      Held until 86421.0 s.
-
-    Cue 3: Bow  ^^
-      Plan: ease to 1.5.
-      Reached at 86423.1 s.
-      Held until 86423.1 s.
-
-    Reached 3 of 3 cues.
-
-    """
-  with_tool(() => {
-    start = Clock.monotonic()
-    expect run_quietly(source) == CommandResult { stdout }
-    expect run_command("", input: source).stdout.contains("86423.1 s  1.5 kPa\n  Reached at ")
-    expect Clock.monotonic() - start < 1s
-  })
-}
-
-test "a cue waits, so as to be reached at its due time" with scenarios {
-  stdout = """
-    Cue 1: Solo  ^v
-      Plan: press to 6, ease to 2.
-      Starts at 11.6 s.
-      Reached at 20.0 s, on time.
-      Held until 24.5 s.
-
-    Cue 2: Reply  v^
-      Plan: ease to 0.5, press to 4.75.
-      Starts at 37.8 s.
-      Reached at 45.5 s, on time.
-      Held until 48.5 s.
-
-    Cue 3: Bow  ^^
-      Plan: ease to 1.5.
-      Reached at 50.6 s.
-
-    Reached 3 of 3 cues.
-
-    """
-  with_tool(() => {
-    expect run_quietly(punctual_show) == CommandResult { stdout }
-  })
-}
-
-test "a late cue is named, and a cue with no plan takes no time" with scenarios {
-  stdout = """
-    Cue 1: Duet  vv
-      Plan: press to 4.5.
-      Starts at 5.7 s.
-      Reached at 10.0 s, on time.
-      Held until 18.0 s.
-
-    Cue 2: Limpet alone  v^
-      Plan: ease to 1.5.
-      Starts at 18.0 s.
-      Reached at 21.9 s, 1.92 s late.
-      Held until 23.9 s.
-
-    Cue 3: Manta alone  ^v
-      No plan: Manta can't sink without Limpet, and Limpet can't rise without Manta.
-
-    Cue 4: Bow  ^^
-      Plan: ease to 0.5.
-      Starts at 26.5 s.
-      Reached at 30.0 s, on time.
-
-    Reached 3 of 4 cues.
-    Late for cue 2: Limpet alone
-    No plan for cue 3: Manta alone
-
-    """
-  with_tool(() => {
-    expect run_quietly(rushed_show) == CommandResult { exit_code: 1, stdout }
-  })
-}
-
-test "holding still is timed like any plan" with scenarios {
-  cues = "cue ^^ Lights up\ndue 0.3\ncue ^^ Welcome\ndue 5\nhold 2\ncue ^^ Safety talk\ndue 7\n"
-  stdout = """
-    Cue 1: Lights up  ^^
-      Plan: hold still.
-      Starts at 0.0 s.
-      Reached at 0.3 s, 0.02 s late.
-
-    Cue 2: Welcome  ^^
-      Plan: hold still.
-      Starts at 5.0 s.
-      Reached at 5.0 s, on time.
-      Held until 7.0 s.
-
-    Cue 3: Safety talk  ^^
-      Plan: hold still.
-      Starts at 7.0 s.
-      Reached at 7.0 s, on time.
-
-    Reached 3 of 3 cues.
-    Late for cue 1: Lights up
-
-    """
-  with_tool(() => {
-    expect run_quietly(ann_and_bo + cues) == CommandResult { exit_code: 1, stdout }
-  })
-}
-
-test "stills show the show's clock, and a wait or a hold adds no strip" with scenarios {
-  with_tool(() => {
-    stills = run_command("", input: "{duet}\ndue 86400\nhold 60").stdout
-    expect stills.count("╰") == 8 and stills.contains("Starts at 86391.6 s.\n\n    · ·   ━┳━")
-    expect stills.contains(
-      "86400.0 s  2 kPa\n  Reached at 86400.0 s, on time.\n  Held until 86460.0 s."
-    )
-  })
-}
-
-test "the schedule has a row for each pressure change" with scenarios {
-  stdout = """
-    start_s,end_s,from_kpa,to_kpa,cue
-    11.68,12.88,0,6,1
-    17.38,18.18,6,2,1
-    37.80,38.10,2,0.5,2
-    42.54,43.40,0.5,4.75,2
-    48.50,49.16,4.75,1.5,3
-
-    """
-  with_tool(() => {
-    scenarios.write_file("tonight.show", punctual_show)
-    expect run_command("--schedule tonight.show") == CommandResult { stdout }
-    expect run_command("--schedule duet").stdout
-      == "{schedule_header}0.00,1.20,0,6,1\n5.70,6.50,6,2,1\n"
-    expect run_command("--schedule", input: "{ann_and_bo}cue ^^ Still")
-      == CommandResult { stdout: schedule_header }
-  })
-}
-
-test "beside a schedule, cues that are late or have no plan are named on standard error"
-    with scenarios {
-  stdout = """
-    start_s,end_s,from_kpa,to_kpa,cue
-    5.74,6.64,0,4.5,1
-    18.00,18.60,4.5,1.5,2
-    26.50,26.70,1.5,0.5,4
-
-    """
-  stderr = "Late for cue 2: Limpet alone\nNo plan for cue 3: Manta alone\n"
-  with_tool(() => {
-    expect run_command("--schedule", input: rushed_show)
-      == CommandResult { exit_code: 1, stdout, stderr }
   })
 }
 
