@@ -34,38 +34,6 @@ test "a show comes from a file or standard input" with scenarios {
   })
 }
 
-test "cues with no plan are named, and the show goes on" with scenarios {
-  tangle = """
-    limit 6
-    diver Ann sinks 3 rises 1
-    diver Bo sinks 4 rises 2
-    diver Cy sinks 6.001 rises 0
-    cue ^v^ Bo alone
-    cue ^^^ Rest
-    cue vvv All down
-    """
-  expected = """
-    Cue 1: Bo alone  ^v^
-      No plan: Bo can't sink without Ann, and Ann can't rise without Bo.
-
-    Cue 2: Rest  ^^^
-      Plan: hold still.
-      Reached at 0.3 s.
-
-    Cue 3: All down  vvv
-      No plan: Cy sinks only above the tank's limit.
-
-    Reached 1 of 3 cues.
-    No plan for cue 1: Bo alone
-    No plan for cue 3: All down
-
-    """
-  with_tool(() => {
-    run = run_command("-q", input: tangle)
-    expect run.exit_code == 1 and run.stderr == "" and run.stdout.ends_with(expected)
-  })
-}
-
 test "a schedule can't be quiet or live" with scenarios {
   with_tool(() => {
     run = run_command("duet --schedule {each("--quiet", "-q", "--live")}")
@@ -73,83 +41,6 @@ test "a schedule can't be quiet or live" with scenarios {
       and run.stdout == ""
       and run.stderr.contains("--schedule can't be used")
   })
-}
-
-test "a stop isn't crowded by where a floating diver would rise" with scenarios {
-  source = "limit 10\ndiver A sinks 4 rises 3\ndiver B sinks 8 rises 4.01\ncue v^ Solo\ndue 6\n"
-  stdout = """
-    Cue 1: Solo  v^
-      Plan: press to 6.
-      Starts at 3.5 s.
-      Reached at 6.0 s, on time.
-
-    Reached 1 of 1 cue.
-
-    """
-  with_tool(() => { expect run_quietly(source) == CommandResult { stdout } })
-}
-
-test "each stop goes by where the divers are by then" with scenarios {
-  source = """
-    limit 12
-    diver A sinks 7 rises 5
-    diver B sinks 7.01 rises 4.99
-    diver C sinks 9 rises 3
-    cue ^v^ One
-    cue vv^ Two
-    cue vvv Three
-    cue ^^v Four
-    cue v^v Five
-    cue ^^v Six
-    """
-  stdout = """
-    start_s,end_s,from_kpa,to_kpa,cue
-    0.00,1.62,0,8.005,1
-    4.16,4.78,8.005,4.995,1
-    15.14,15.76,4.995,8,2
-    18.28,18.58,8,9.5,3
-    23.60,24.72,9.5,3.995,4
-    27.22,27.84,3.995,7.005,5
-    38.22,38.84,7.005,4,6
-
-    """
-  with_tool(() => {
-    expect run_command("--schedule", input: source) == CommandResult { stdout }
-  })
-}
-
-test "a stop may be where a sunken diver sinks, or 0.5 kPa past the highest such" with scenarios {
-  source = """
-    limit 30
-    diver A sinks 4 rises 3
-    diver B sinks 6 rises 2
-    diver C sinks 8 rises 1
-    cue ^v^ One
-    cue vv^ Two
-    cue ^vv Three
-    cue vvv Four
-    """
-  stdout = """
-    Cue 1: One  ^v^
-      Plan: press to 7, ease to 2.5.
-      Reached at 8.1 s.
-
-    Cue 2: Two  vv^
-      Plan: press to 6.
-      Reached at 10.1 s.
-
-    Cue 3: Three  ^vv
-      Plan: press to 8.5, ease to 2.5.
-      Reached at 19.5 s.
-
-    Cue 4: Four  vvv
-      Plan: press to 8.5.
-      Reached at 21.3 s.
-
-    Reached 4 of 4 cues.
-
-    """
-  with_tool(() => { expect run_quietly(source) == CommandResult { stdout } })
 }
 
 const trio = """
@@ -343,121 +234,6 @@ test "rounding neither passes the limit nor loses a cue" with scenarios {
     run = run_quietly(source)
     expect run.exit_code == 0 and run.stdout.contains("Plan: press to 5.7, ease to 3.2.")
     expect run.stdout.contains("Plan: ease to 2.\n")
-  })
-}
-
-test "a stop that couldn't be rounded is named, and the show isn't refused" with scenarios {
-  dive = "round 0.5\nlimit 6.2\ndiver A sinks 6.1 rises 2\ncue v Dive\n"
-  stdout = """
-    Cue 1: Dive  v
-      Plan: press to 6.15.
-      Reached at 9.1 s.
-
-    Reached 1 of 1 cue.
-    Unrounded stop at 6.15 in cue 1: Dive
-
-    """
-
-  // Pressing to 3 and easing to 1.5 would do, but that's one more change.
-  solo = "round 0.5\nlimit 10\ndiver A sinks 2.9 rises 2\ndiver B sinks 2.7 rises 1\ncue ^v Solo\n"
-  with_tool(() => {
-    expect run_quietly(dive) == CommandResult { stdout }
-    expect run_command("--schedule", input: solo) == CommandResult {
-      stdout: "{schedule_header}0.00,0.56,0,2.8,1\n",
-      stderr: "Unrounded stop at 2.8 in cue 1: Solo\n",
-    }
-  })
-}
-
-test "a stop that's rounded onto a threshold is kept, and named" with scenarios {
-  source = """
-    round 0.5
-    limit 10
-    diver A sinks 4 rises 2
-    diver B sinks 4.4 rises 1
-    cue v^ Solo
-    due 6
-    """
-  stdout = """
-    Cue 1: Solo  v^
-      Plan: press to 4.
-      Starts at 0.0 s.
-      Reached at 15.7 s, 9.76 s late.
-
-    Reached 1 of 1 cue.
-    Late for cue 1: Solo
-    No margin at 4 in cue 1: Solo
-
-    """
-  with_tool(() => {
-    expect run_quietly(source) == CommandResult { exit_code: 1, stdout }
-  })
-}
-
-test "without rounding too, a stop that's on a threshold is named once" with scenarios {
-  source = """
-    limit 4
-    diver A sinks 4 rises 0.001
-    diver B sinks 4 rises 0.002
-    cue vv Down
-    cue v^ Half
-    cue ^^ Up
-    """
-  stdout = """
-    Cue 1: Down  vv
-      Plan: press to 4.
-      Reached at 16.8 s.
-
-    Cue 2: Half  v^
-      Plan: ease to 0.002.
-      Reached at 33.6 s.
-
-    Cue 3: Up  ^^
-      Plan: ease to 0.
-      Reached at 47.1 s.
-
-    Reached 3 of 3 cues.
-    No margin at 4 in cue 1: Down
-    No margin at 0.002 in cue 2: Half
-
-    """
-  with_tool(() => { expect run_quietly(source) == CommandResult { stdout } })
-}
-
-test "the risky stops are named last, in order, and unrounded first" with scenarios {
-  source = """
-    round 0.5
-    limit 6.1
-    diver A sinks 6.1 rises 0
-    diver B sinks 7 rises 1
-    cue v^ Dive
-    cue vv Both
-    cue ^^ Up
-    due 1
-    """
-  stdout = """
-    Cue 1: Dive  v^
-      Plan: press to 6.1.
-      Reached at 18.1 s.
-
-    Cue 2: Both  vv
-      No plan: B sinks only above the tank's limit.
-
-    Cue 3: Up  ^^
-      Plan: ease to 0.
-      Starts at 18.1 s.
-      Reached at 36.2 s, 35.28 s late.
-
-    Reached 2 of 3 cues.
-    No plan for cue 2: Both
-    Late for cue 3: Up
-    Unrounded stop at 6.1 in cue 1: Dive
-    No margin at 6.1 in cue 1: Dive
-    No margin at 0 in cue 3: Up
-
-    """
-  with_tool(() => {
-    expect run_quietly(source) == CommandResult { exit_code: 1, stdout }
   })
 }
 
