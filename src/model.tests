@@ -109,7 +109,7 @@ pub fn gentlest_plan(
 
 // Rounds each stop to the nearest multiple, unless that plan would pass the limit or leave the
 // divers somewhere else. Then it goes a stop at a time, as "Rounding a plan" in NOTES.md says.
-pub fn rounded_plan(divers: Cast, limit: Int, step: Int, sunk: Mask, plan: [Int]) -> List<Int> {
+fn rounded_plan(divers: Cast, limit: Int, step: Int, sunk: Mask, plan: [Int]) -> List<Int> {
   wanted = sunk_after(divers, sunk, plan)
   var rounded = plan.map(stop => close_multiples(stop, step)[0])
   if is_safe(divers, limit, sunk, rounded, wanted) { return rounded }
@@ -137,12 +137,29 @@ fn is_safe(divers: Cast, limit: Int, sunk: Mask, plan: [Int], wanted: Mask) -> B
   plan.all(stop => stop <= limit) and sunk_after(divers, sunk, plan) == wanted
 }
 
-// The summary's lines about stops, for a show whose cues had these plans. A cue with no plan has an
-// empty one.
-pub fn warnings(tonight: Show, plans: [List<Int>]) -> Text {
+// Returns each cue's rounded plan, or none if it has no plan. The plans are worked out as if none
+// before them had been rounded.
+pub fn plans(tonight: Show) -> List<List<Int>?> {
+  Show { limit, divers, cues, step } = tonight
+  var found = List<List<Int>?>(), sunk: Mask = 0, pressure = 0
+  for cue in cues {
+    if distances(divers, limit, sunk).has(cue.sunk) {
+      unrounded = gentlest_plan(divers, limit, pressure, sunk, cue.sunk)
+      found.push(rounded_plan(divers, limit, step, sunk, unrounded))
+      (sunk, pressure) = (cue.sunk, unrounded.last() else pressure)
+    } else {
+      found.push(none)
+    }
+  }
+
+  found
+}
+
+// The summary's lines about stops, for a show whose cues had these plans.
+pub fn warnings(tonight: Show, planned: [List<Int>?]) -> Text {
   var text = "", sunk: Mask = 0
-  for i, plan in plans {
-    for stop in plan {
+  for i, plan in planned {
+    for stop in (plan else continue) {
       place = "at {F64(stop) / 1000.0} in cue {i + 1}: {tonight.cues[i].name}\n"
       if stop / tonight.step * tonight.step != stop { text.add("Unrounded stop {place}") }
 
@@ -161,6 +178,8 @@ pub fn warnings(tonight: Show, plans: [List<Int>]) -> Text {
 // The times are in ticks from the start of the cue.
 pub data Move { start: Int, end: Int, from: Int, to: Int }
 pub data Routine { ticks: Int, moves: List<Move> }
+
+pub fn Routine.stops(self) -> List<Int> { @moves.map(move => move.to) }
 
 // Watches the pressure in each tick of a show that has no due times or holds, and returns what each
 // cue took, or none if it has no plan. A move is a run of ticks in which the pressure changes.
