@@ -3,6 +3,7 @@
 import server/scenarios { CommandResult, run_command, start_command }
 import ./scenes/samples { ann_and_bo, duet }
 import ./scenes/tool { with_tool }
+import ./show { many_divers }
 
 const duet_report = """
   Pressures are in kPa. The tank's limit is 10.
@@ -30,6 +31,53 @@ test "a show comes from a file or standard input" with scenarios {
   })
 }
 
+test "a show that was saved on Windows is read, however it's spaced and spelled" with scenarios {
+  source = "\u{feff}# Saved on Windows.\r\nlimit 1e1\r\n\r\ndiver Ann\tsinks 4.000 rises 3\r\n"
+    + "diver Bo sinks 5.5 rises 1\r\n  cue ^v \t Bo's  solo #1\r\nhold 1.50"
+  stdout = """
+    Pressures are in kPa. The tank's limit is 10.
+
+    lane  diver  sinks at  rises at
+       1  Ann           4         3
+       2  Bo          5.5         1
+
+    Cue 1: Bo's solo #1  ^v
+      Plan: press to 6, ease to 2.
+      Reached at 8.3 s.
+      Held until 9.8 s.
+
+    Reached 1 of 1 cue.
+
+    """
+  with_tool(() => {
+    scenarios.write_file("tonight.show", source)
+    expect run_command("-q tonight.show") == CommandResult { stdout }
+  })
+}
+
+test "a show may have no cues" with scenarios {
+  stdout = """
+    Pressures are in kPa. The tank's limit is 10.
+
+    lane  diver  sinks at  rises at
+       1  Ann           4         3
+
+    Reached 0 of 0 cues.
+
+    """
+  with_tool(() => {
+    expect run_command("--quiet", input: "limit 10\ndiver Ann sinks 4 rises 3\n")
+      == CommandResult { stdout }
+  })
+}
+
+test "a live show can't be quiet" with scenarios {
+  with_tool(() => {
+    run = run_command("duet --live --quiet")
+    expect run.exit_code == 2 and run.stderr.contains("choose either --quiet or --live")
+  })
+}
+
 test "a schedule can't be quiet or live" with scenarios {
   with_tool(() => {
     run = run_command("duet --schedule {each("--quiet", "-q", "--live")}")
@@ -46,6 +94,15 @@ test "a step of 0 and a second round line are refused" with scenarios {
     )
     expect run_command("--quiet", input: "round 0.5\n{duet}\nround 0.5\n")
       == refusal("line 6: the show already has a round line")
+  })
+}
+
+test "a name that differs only in case is refused, and so is a 65th diver" with scenarios {
+  namesakes = "limit 10\ndiver Ann sinks 4 rises 3\ndiver ANN sinks 5 rises 1\ncue ^v Solo\n"
+  with_tool(() => {
+    expect run_command("", input: namesakes) == refusal("line 3: another diver has that name")
+    expect run_command("--quiet", input: many_divers(65))
+      == refusal("line 66: the tank holds at most 64 divers")
   })
 }
 

@@ -1,6 +1,6 @@
 const duet = "limit 10\ndiver Ann sinks 4 rises 3\ndiver Bo sinks 5.5 rises 0\n"
 
-fn many_divers(count: Size) -> Text {
+pub fn many_divers(count: Size) -> Text {
   "limit 10\n" + List.filled_by(count, i => "diver d{i} sinks 2 rises 1\n").join("")
 }
 

@@ -37,15 +37,12 @@ fn watch_resized(resizes: [Resize]) -> Text {
   window.text()
 }
 
-test "a live show takes as long as the dance, and can't be quiet" with scenarios {
+test "a live show takes as long as the dance" with scenarios {
   with_tool(() => {
     start = Clock.monotonic()
     run = run_command("duet --live")
     expect 8.2s <= Clock.monotonic() - start <= 8.6s
     expect run.exit_code == 0 and run.stdout.contains("8.3 s  2 kPa\n\u{1b}[?7h  Reached at 8.3 s.")
-
-    refused = run_command("duet --live --quiet")
-    expect refused.exit_code == 2 and refused.stderr.contains("choose either --quiet or --live")
   })
 }
 

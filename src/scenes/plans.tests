@@ -110,3 +110,34 @@ test "a stop may be where a sunken diver sinks, or 0.5 kPa past the highest such
     """
   with_tool(() => { expect run_quietly(source) == CommandResult { stdout } })
 }
+
+test "divers that move together keep their margin, even a pascal apart" with scenarios {
+  source = """
+    limit 10
+    diver A sinks 4 rises 3
+    diver B sinks 4.001 rises 3.001
+    cue vv Down
+    cue ^^ Up
+    """
+  stdout = """
+    Pressures are in kPa. The tank's limit is 10.
+
+    lane  diver  sinks at  rises at
+       1  A             4         3
+       2  B         4.001     3.001
+
+    Cue 1: Down  vv
+      Plan: press to 4.501.
+      Reached at 3.4 s.
+
+    Cue 2: Up  ^^
+      Plan: ease to 1.5.
+      Reached at 5.5 s.
+
+    Reached 2 of 2 cues.
+
+    """
+  with_tool(() => {
+    expect run_command("--quiet", input: source) == CommandResult { stdout }
+  })
+}

@@ -196,3 +196,17 @@ test "rounding neither passes the limit nor loses a cue" with scenarios {
     expect run.stdout.contains("Plan: ease to 2.\n")
   })
 }
+
+test "a stop goes to the multiple on its other side, if the nearest would lose the cue"
+    with scenarios {
+  source = "round 1.5\nlimit 10\ndiver A sinks 4.6 rises 1\ncue v Dive\ncue ^ Up\n"
+  stdout = """
+    start_s,end_s,from_kpa,to_kpa,cue
+    0.00,1.20,0,6,1
+    3.96,5.16,6,0,2
+
+    """
+  with_tool(() => {
+    expect run_command("--schedule", input: source) == CommandResult { stdout }
+  })
+}
