@@ -1,5 +1,9 @@
-// Animates the tank in a terminal, by drawing each frame over the one before.
+// Animates the dance in real time, by drawing each frame in a terminal over the one before.
+import io
+import tasks
+import ./dance { Event }
 import ./picture
+import ./seconds
 import ./tank { Tank }
 
 const least_water_rows = 3
@@ -15,15 +19,48 @@ const wrap_off = "\u{1b}[?7l"
 const wrap_on = "\u{1b}[?7h"
 const clear_line = "\u{1b}[2K"
 
-// Each cue has its own Screen, and so does its hold, so that the last frame stays in view.
-pub type Screen { terminal: Terminal.size = :unknown, lines_drawn: Size = 0 }
+pub type Animation { began: MonotonicTime, screen: Screen }
 
-pub fn Screen.new() -> Screen { Screen {} }
+// The show's clock starts now.
+pub fn Animation.new() -> Animation { Animation { began: Clock.monotonic(), screen: Screen() } }
 
-pub fn is_frame_due(tank: Tank) -> Bool { tank.ticks % ticks_per_frame == 0 }
+pub fn Animation.follow(edit self, event: Event, tank: Tank, add: fn([u8]) fails io.Error) {
+  match event {
+    // Each cue has its own picture, and so does its hold, so that the last frame stays in view.
+    :begins(_, _, _) | :ends(_, _) => @screen = Screen()
+    :waits(until) => @draw_wait(tank, until, add)
+    :tick => if is_on_a_frame(tank) { @draw_on_time(tank, add) }
+    :settles => @draw_on_time(tank, add)
+    :moves(_) | :held => {}
+  }
+}
+
+// The dance skips the ticks of a wait, so this counts them on a copy to keep the clock running.
+fn Animation.draw_wait(edit self, tank: Tank, until: Int, add: fn([u8]) fails io.Error) {
+  var still = copy tank
+  while still.ticks < until {
+    still.wait_until(still.ticks + 1)
+    if is_on_a_frame(still) or still.ticks == until { @draw_on_time(still, add) }
+  }
+}
+
+// Draws the tank when its time comes. That's counted from the show's start and not from the frame
+// before, or else small delays would add up, and the show would fall behind its music.
+fn Animation.draw_on_time(edit self, tank: Tank, add: fn([u8]) fails io.Error) {
+  time_left = @began + seconds.tick_time * tank.ticks - Clock.monotonic()
+  if time_left > 0s { _ = tasks.sleep(time_left) }
+  add(@screen.frame(tank, Terminal.size(:output)))
+}
+
+fn is_on_a_frame(tank: Tank) -> Bool { tank.ticks % ticks_per_frame == 0 }
+
+// The picture that the next frame is drawn over, and the size of the terminal that it was drawn in.
+type Screen { terminal: Terminal.size = :unknown, lines_drawn: Size = 0 }
+
+fn Screen.new() -> Screen { Screen {} }
 
 // `terminal` is the size that the terminal has now.
-pub fn Screen.frame(edit self, tank: Tank, terminal: Terminal.size) -> Text {
+fn Screen.frame(edit self, tank: Tank, terminal: Terminal.size) -> Text {
   // A terminal that's resized may scroll or rewrap its lines, so the old picture is left behind.
   if terminal != @terminal { self = Screen { terminal } }
 

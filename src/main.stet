@@ -4,14 +4,12 @@
 import cli
 import io
 import system
-import tasks
 import ./dance { Event, Outcome }
 import ./film { Film }
-import ./live { Screen }
+import ./live { Animation }
 import ./lookout { Lookout }
 import ./report
 import ./schedule
-import ./seconds
 import ./show { Show }
 import ./tank { Tank }
 import ./thresholds { can_reach }
@@ -44,12 +42,12 @@ const lost_output: u8 = 3
 fn read_source(file: cli.File?) -> List<u8> { io.reader_or_stdin(file?.path()).read_all() }
 
 // How the dance itself is shown, between each cue's plan and its outcome.
-type View = hidden | stills(Film) | animated(Screen, began: MonotonicTime)
+type View = hidden | stills(Film) | animated(Animation)
 
 fn View.new(options: Options, tonight: Show) -> View {
   if options.quiet { return :hidden }
   if options.live {
-    :animated(Screen(), Clock.monotonic())
+    :animated(Animation())
   } else {
     :stills(Film(Tank(tonight.divers, tonight.limit)))
   }
@@ -63,30 +61,8 @@ fn View.follow(edit self, event: Event, tank: Tank, add: fn([u8]) fails io.Error
       :tick => film.record(tank)
       :settles => add(film.develop(tank))
     }
-    :animated(screen, began) => match event {
-      :begins(_, _, _) | :ends(_, _) => screen = Screen()
-      :waits(until) => {
-        var still = copy tank
-        while still.ticks < until {
-          still.wait_until(still.ticks + 1)
-          if live.is_frame_due(still) or still.ticks == until {
-            animate(edit screen, began, still, add)
-          }
-        }
-      }
-      :tick => if live.is_frame_due(tank) { animate(edit screen, began, tank, add) }
-      :settles => animate(edit screen, began, tank, add)
-      :moves(_) | :held => {}
-    }
+    :animated(animation) => animation.follow(event, tank, add)
   }
-}
-
-// Draws the tank when its time comes. That's counted from the show's start and not from the frame
-// before, or else small delays would add up, and the show would fall behind its music.
-fn animate(edit screen: Screen, began: MonotonicTime, tank: Tank, add: fn([u8]) fails io.Error) {
-  time_left = began + seconds.tick_time * tank.ticks - Clock.monotonic()
-  if time_left > 0s { _ = tasks.sleep(time_left) }
-  add(screen.frame(tank, Terminal.size(:output)))
 }
 
 // Returns true if every cue was reached, and none was late.
