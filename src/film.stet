@@ -1,4 +1,6 @@
 // Prints the dance as a strip of stills for each pressure change.
+import io
+import ./dance { Event }
 import ./picture
 import ./tank { Tank }
 
@@ -18,7 +20,15 @@ pub fn Film.new(tank: Tank) -> Film {
   Film { stills: [], rows: tank.lanes.map(lane => picture.row_of(lane, water_rows)) }
 }
 
-pub fn Film.record(edit self, tank: Tank) {
+pub fn Film.follow(edit self, event: Event, tank: Tank, add: fn([u8]) fails io.Error) {
+  match event {
+    :tick => @record(tank)
+    :settles => add(@develop(tank))
+    :begins(_, _, _) | :waits(_) | :moves(_) | :ends(_, _) | :held => {}
+  }
+}
+
+fn Film.record(edit self, tank: Tank) {
   var has_changed = false
   for i, lane in tank.lanes {
     row = picture.row_of(lane, water_rows)
@@ -32,7 +42,7 @@ pub fn Film.record(edit self, tank: Tank) {
 }
 
 // Returns a few evenly spread stills that lead up to `pose`, and starts a new strip.
-pub fn Film.develop(edit self, pose: Tank) -> Text {
+fn Film.develop(edit self, pose: Tank) -> Text {
   // The last still has the divers where the pose does, but its lamps are only starting to change.
   _ = @stills.pop()
   last = picture.draw(pose, water_rows)

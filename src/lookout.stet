@@ -1,6 +1,7 @@
 // Watches the piston's moves for stops that would be risky in a real tank.
-import ./dance { Event }
+import ./dance { Event, Outcome }
 import ./pressure { Pressure, Step }
+import ./show { Show }
 import ./tank { Tank }
 import ./thresholds { tipping_point }
 
@@ -9,15 +10,20 @@ pub type Risk = unrounded | no_margin
 // `cue` is a position among the show's cues.
 pub data Warning { risk: Risk, stop: Pressure, cue: Size }
 
-pub type Lookout {
-  step: Step,
-  pub readonly cue: Size = 0,
-  pub readonly warnings: List<Warning> = [],
+// Performs the show, and returns each cue's outcome and the warnings. `watch` sees each event too.
+pub fn oversee<E>(show: Show, watch: fn(Event, Tank) fails E) -> (List<Outcome>, List<Warning>) {
+  var lookout = Lookout { step: show.step }
+  outcomes = dance.perform(show, (event, tank) => {
+    lookout.follow(event, tank)
+    watch(event, tank)
+  })
+
+  (outcomes, lookout.warnings)
 }
 
-pub fn Lookout.new(step: Step) -> Lookout { Lookout { step } }
+type Lookout { step: Step, cue: Size = 0, warnings: List<Warning> = [] }
 
-pub fn Lookout.follow(edit self, event: Event, tank: Tank) {
+fn Lookout.follow(edit self, event: Event, tank: Tank) {
   claim @step == old @step and @cue == if event is :begins(cue, _, _) { cue } else { old @cue }
   claim @warnings == old @warnings + if event is :moves(stop) { @due_for(stop, tank) } else { [] }
 

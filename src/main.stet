@@ -4,16 +4,16 @@
 import cli
 import io
 import system
-import ./dance { Event, Outcome }
+import ./dance { Outcome }
 import ./film { Film }
+import ./lane
 import ./live { Animation }
-import ./lookout { Lookout }
+import ./narration { View }
 import ./report
 import ./schedule
 import ./show { Show }
 import ./tank { Tank }
 import ./thresholds { can_reach }
-import ./lane
 
 // Nothing moves a diver but a tick of the tank, and nothing moves the piston but a cue's plan.
 claim never uses lane.Lane.swim except [tank.Tank.step]
@@ -35,35 +35,20 @@ data Options {
 
 Options is cli.Cli { file as "SHOW", quiet as "-q --quiet" }
 
+type Output = schedule | narration(View)
+
+fn Options.output(self, tonight: Show) -> Output {
+  if @schedule { return :schedule }
+  if @quiet { return :narration(:hidden) }
+  if @live { return :narration(:animated(Animation())) }
+  :narration(:stills(Film(Tank(tonight.divers, tonight.limit))))
+}
+
 const cue_fell_short: u8 = 1
 const bad_input: u8 = 2
 const lost_output: u8 = 3
 
 fn read_source(file: cli.File?) -> List<u8> { io.reader_or_stdin(file?.path()).read_all() }
-
-// How the dance itself is shown, between each cue's plan and its outcome.
-type View = hidden | stills(Film) | animated(Animation)
-
-fn View.new(options: Options, tonight: Show) -> View {
-  if options.quiet { return :hidden }
-  if options.live {
-    :animated(Animation())
-  } else {
-    :stills(Film(Tank(tonight.divers, tonight.limit)))
-  }
-}
-
-fn View.follow(edit self, event: Event, tank: Tank, add: fn([u8]) fails io.Error) {
-  match edit self {
-    :hidden => {}
-    :stills(film) => match event {
-      :begins(_, _, _) | :waits(_) | :moves(_) | :ends(_, _) | :held => {}
-      :tick => film.record(tank)
-      :settles => add(film.develop(tank))
-    }
-    :animated(animation) => animation.follow(event, tank, add)
-  }
-}
 
 // Returns true if every cue was reached, and none was late.
 fn present(tonight: Show, options: Options, add: fn([u8]) fails io.Error) -> Bool {
@@ -78,37 +63,12 @@ fn present(tonight: Show, options: Options, add: fn([u8]) fails io.Error) -> Boo
     }
   }
 
-  outcomes = if options.schedule { tabulate(tonight, add) } else { narrate(tonight, options, add) }
-  outcomes.all(outcome => outcome is :reached)
-}
-
-fn narrate(tonight: Show, options: Options, add: fn([u8]) fails io.Error) -> List<Outcome> {
-  add(report.cast_list(tonight))
-  var view = View(options, tonight), lookout = Lookout(tonight.step)
-  outcomes = dance.perform(tonight, (event, tank) => {
-    if event is not :tick { add(report.commentary(tonight, event, tank)) }
-    view.follow(event, tank, add)
-    lookout.follow(event, tank)
-  })
-
-  add(report.summary(tonight, outcomes, lookout.warnings))
-  outcomes
-}
-
-fn tabulate(tonight: Show, add: fn([u8]) fails io.Error) -> List<Outcome> {
-  add(schedule.header)
-  var lookout = Lookout(tonight.step)
-  outcomes = dance.perform(tonight, (event, tank) => {
-    lookout.follow(event, tank)
-    if event is :moves(goal) { add(schedule.row(tank, goal, lookout.cue)) }
-  })
-
-  lines = report.shortfalls(tonight, outcomes, lookout.warnings)
-  if not lines.is_empty() and Stderr.write(lines) is :failed(reason) {
-    fail io.error("standard error", reason)
+  outcomes = match take options.output(tonight) {
+    :schedule => schedule.tabulate(tonight, add)
+    :narration(view) => narration.narrate(tonight, view, add)
   }
 
-  outcomes
+  outcomes.all(outcome => outcome is :reached)
 }
 
 spec fn is_possible(tonight: Show) -> Bool {

@@ -1,12 +1,34 @@
 // The piston's moves as a table, for a real piston to follow.
+import io
+import ./dance { Outcome }
+import ./lookout
 import ./pressure { Pressure, in_kpa }
+import ./report
 import ./seconds
+import ./show { Show }
 import ./tank { Tank }
 
-pub const header = "start_s,end_s,from_kpa,to_kpa,cue\n"
+const header = "start_s,end_s,from_kpa,to_kpa,cue\n"
+
+// The table is all that's printed, so the summary's lines about cues go to standard error.
+pub fn tabulate(show: Show, add: fn([u8]) fails io.Error) -> List<Outcome> {
+  add(header)
+  var current_cue: Size = 0
+  (outcomes, warnings) = lookout.oversee(show, (event, tank) => {
+    if event is :begins(cue, _, _) { current_cue = cue }
+    if event is :moves(stop) { add(row(tank, stop, current_cue)) }
+  })
+
+  lines = report.shortfalls(show, outcomes, warnings)
+  if not lines.is_empty() and Stderr.write(lines) is :failed(reason) {
+    fail io.error("standard error", reason)
+  }
+
+  outcomes
+}
 
 // The move that the piston of this tank is about to make, for the cue at this position.
-pub fn row(tank: Tank, goal: Pressure, cue: Size) -> Text {
+fn row(tank: Tank, goal: Pressure, cue: Size) -> Text {
   (start, end) = (seconds.exact(tank.ticks), seconds.exact(tank.ticks + tank.travel_time(goal)))
   "{start},{end},{in_kpa(tank.pressure)},{in_kpa(goal)},{cue + 1}\n"
 }
