@@ -32,7 +32,7 @@ pub type Event =
 
 // Returns each cue's outcome. `watch` is told of each event as it happens.
 pub fn perform<E>(show: Show, watch: fn(Event, Tank) fails E) -> List<Outcome> {
-  claim if succeeds { are_due(show, result) }
+  claim if succeeds { are_right_outcomes(show, result) }
 
   // Each cue is judged once and in order, and the list holds just what was announced.
   claim before end_cue(_, cue) { cue == end_cue.calls.size }
@@ -73,7 +73,8 @@ pub fn perform<E>(show: Show, watch: fn(Event, Tank) fails E) -> List<Outcome> {
   for i in 0..show.cues.size {
     // No cue leaves the divers anywhere that would put a later one out of reach.
     invariant is_ready(tank, show)
-    invariant outcomes.size == i and every cue, outcome in outcomes { is_due(show, cue, outcome) }
+    invariant outcomes.size == i
+      and every cue, outcome in outcomes { is_right_outcome(show, cue, outcome) }
 
     outcome = attempt(edit tank, show, i, planner, watch)
     end_cue(show, i, outcome, tank, watch)
@@ -96,7 +97,7 @@ pub fn rehearse(show: Show) -> List<Outcome> {
 }
 
 // A cue is reached if any pressures within the limit could reach it. Otherwise it has no plan.
-pub spec fn is_due(show: Show, cue: Int, outcome: Outcome) -> Bool {
+pub spec fn is_right_outcome(show: Show, cue: Int, outcome: Outcome) -> Bool {
   Cue { sunk: wanted, due, .. } = show.cues.get(cue) else return false
   if can_reach(show.divers, show.limit, 0, wanted) {
     outcome is :reached or (outcome is :late(_) and due is not none)
@@ -105,8 +106,9 @@ pub spec fn is_due(show: Show, cue: Int, outcome: Outcome) -> Bool {
   }
 }
 
-pub spec fn are_due(show: Show, outcomes: [Outcome]) -> Bool {
-  outcomes.size == show.cues.size and every cue, outcome in outcomes { is_due(show, cue, outcome) }
+pub spec fn are_right_outcomes(show: Show, outcomes: [Outcome]) -> Bool {
+  outcomes.size == show.cues.size
+    and every cue, outcome in outcomes { is_right_outcome(show, cue, outcome) }
 }
 
 fn attempt<E>(
@@ -121,7 +123,9 @@ fn attempt<E>(
     and planner.limit == show.limit
   proved require is_ready(tank, show)
   claim if succeeds {
-    is_ready(tank, show) and is_due(show, cue, result) and is_judged(tank, show, cue, result)
+    is_ready(tank, show)
+      and is_right_outcome(show, cue, result)
+      and is_judged(tank, show, cue, result)
   }
 
   claim if succeeds and result is :no_plan(_) { identical(tank, old tank) }
@@ -225,7 +229,7 @@ fn begin_cue<E>(
 // for.
 fn end_cue<E>(show: Show, cue: Size, outcome: Outcome, tank: Tank, watch: fn(Event, Tank) fails E) {
   proved require cue < show.cues.size and holds_the_cast(tank, show)
-  proved require is_judged(tank, show, cue, outcome) and is_due(show, cue, outcome)
+  proved require is_judged(tank, show, cue, outcome) and is_right_outcome(show, cue, outcome)
 
   watch(:ends(cue, outcome), tank)
 }

@@ -41,11 +41,11 @@ fn Film.record(edit self, tank: Tank) {
   if has_changed { @stills.push(tank) }
 }
 
-// Returns a few evenly spread stills that lead up to `pose`, and starts a new strip.
-fn Film.develop(edit self, pose: Tank) -> Text {
-  // The last still has the divers where the pose does, but its lamps are only starting to change.
+// Returns a few evenly spread stills that lead up to the settled tank, and starts a new strip.
+fn Film.develop(edit self, settled: Tank) -> Text {
+  // The last still has the divers where they settled, but its lamps are only starting to change.
   _ = @stills.pop()
-  last = picture.draw(pose, water_rows)
+  last = picture.draw(settled, water_rows)
 
   // The frames are all as wide as the last, except for their captions.
   captions = @stills.map(still => picture.caption(still))

@@ -9,7 +9,7 @@ fn film_of(diver_count: Int, goal: Int) -> Text {
   film.develop(tank)
 }
 
-test "a strip shows the dive, and ends with the pose" {
+test "a strip shows the dive, and ends with the settled tank" {
   expect film_of(1, 10_500) == """
 
         ·   ━┳━             ·   ━┳━             ·   ━┳━             *   ━┳━

@@ -25,7 +25,8 @@ type Lookout { step: Step, cue: Size = 0, warnings: List<Warning> = [] }
 
 fn Lookout.follow(edit self, event: Event, tank: Tank) {
   claim @step == old @step and @cue == if event is :begins(cue, _, _) { cue } else { old @cue }
-  claim @warnings == old @warnings + if event is :moves(stop) { @due_for(stop, tank) } else { [] }
+  claim @warnings
+    == old @warnings + if event is :moves(stop) { @warnings_for(stop, tank) } else { [] }
 
   if event is :begins(cue, _, _) { @cue = cue }
   :moves(stop) = event else return
@@ -41,7 +42,7 @@ fn Lookout.follow(edit self, event: Event, tank: Tank) {
 }
 
 // The warnings that a stop calls for, as the piston of this tank sets off for it.
-spec fn Lookout.due_for(self, stop: Pressure, tank: Tank) -> [Warning] {
+spec fn Lookout.warnings_for(self, stop: Pressure, tank: Tank) -> [Warning] {
   is_rounded = stop / @step * @step == stop
   has_margin = every lane in tank.lanes { stop != tipping_point(lane.diver, lane.is_sunk()) }
   (if is_rounded { [] } else { [Warning { risk: :unrounded, stop, cue: @cue }] })

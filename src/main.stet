@@ -54,11 +54,11 @@ fn read_source(file: cli.File?) -> List<u8> { io.reader_or_stdin(file?.path()).r
 fn present(tonight: Show, options: Options, add: fn([u8]) fails io.Error) -> Bool {
   claim if succeeds { result == (is_possible(tonight) and not was_any_cue_late()) }
   claim before report.summary(shown, outcomes, _) { are_the_outcomes(tonight, shown, outcomes) }
-  claim before report.shortfalls(shown, outcomes, _) { are_the_outcomes(tonight, shown, outcomes) }
-  claim if succeeds { report.shortfalls returned _ }
+  claim before report.concerns(shown, outcomes, _) { are_the_outcomes(tonight, shown, outcomes) }
+  claim if succeeds { report.concerns returned _ }
   claim if succeeds and not options.schedule { report.summary returned _ }
   claim if succeeds and options.schedule {
-    after report.shortfalls(_) returned lines {
+    after report.concerns(_) returned lines {
       lines.is_empty() or any Stderr.write(written) returned :done { written == lines.bytes }
     }
   }
@@ -83,7 +83,7 @@ spec fn was_any_cue_late() -> Bool {
 
 spec fn are_the_outcomes(tonight: Show, shown: Show, outcomes: [Outcome]) -> Bool {
   shown == tonight
-    and dance.are_due(tonight, outcomes)
+    and dance.are_right_outcomes(tonight, outcomes)
     and any dance.perform(_) returned found { found == outcomes }
 }
 

@@ -49,11 +49,11 @@ pub fn summary(show: Show, outcomes: [Outcome], warnings: [Warning]) -> Text {
 
   reached = outcomes.count(outcome => outcome.counts_as_reached())
   noun = if outcomes.size == 1 { "cue" } else { "cues" }
-  "\nReached {reached} of {outcomes.size} {noun}.\n{shortfalls(show, outcomes, warnings)}"
+  "\nReached {reached} of {outcomes.size} {noun}.\n{concerns(show, outcomes, warnings)}"
 }
 
-// The summary's lines that name a cue.
-pub fn shortfalls(show: Show, outcomes: [Outcome], warnings: [Warning]) -> Text {
+// The summary's lines for the cues that were late or weren't reached, and then for the risky stops.
+pub fn concerns(show: Show, outcomes: [Outcome], warnings: [Warning]) -> Text {
   require outcomes.size == show.cues.size, warnings.all(warning => warning.cue < show.cues.size)
   claim result.bytes
     == roll_call(show.cues, outcomes, outcomes.size)

@@ -19,7 +19,7 @@ pub fn tabulate(show: Show, add: fn([u8]) fails io.Error) -> List<Outcome> {
     if event is :moves(stop) { add(row(tank, stop, current_cue)) }
   })
 
-  lines = report.shortfalls(show, outcomes, warnings)
+  lines = report.concerns(show, outcomes, warnings)
   if not lines.is_empty() and Stderr.write(lines) is :failed(reason) {
     fail io.error("standard error", reason)
   }

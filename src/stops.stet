@@ -16,7 +16,7 @@ pub fn with_margin(divers: Cast, limit: Pressure, sunk: Mask, pressure: Pressure
   proved require pressure <= limit
   claim never panics
   claim result <= limit and move_alike(divers, sunk, result, pressure)
-  claim follows_the_rule(divers, limit, sunk, result)
+  claim is_halfway_if_possible(divers, limit, sunk, result)
   claim has_widest_margin(divers, limit, sunk, result)
 
   var below = 0, above: Int = limit, highest = 0
@@ -62,7 +62,7 @@ pub spec fn are_good_stops(divers: [Diver], limit: Int, sunk: Mask, plan: [Int])
   earlier = plan[..plan.size - 1]
   are_good_stops(divers, limit, sunk, earlier) and any now: Mask {
     reaches(divers, sunk, earlier, now)
-      and follows_the_rule(divers, limit, now, stop)
+      and is_halfway_if_possible(divers, limit, now, stop)
       and has_widest_margin(divers, limit, now, stop)
   }
 }
@@ -70,7 +70,7 @@ pub spec fn are_good_stops(divers: [Diver], limit: Int, sunk: Mask, plan: [Int])
 // The stop is halfway between two edges, or 0.5 kPa past the highest diver's threshold if that's
 // less. It's on an edge only if every pressure that moves the same divers is, and then it's the
 // lowest of those.
-spec fn follows_the_rule(divers: [Diver], limit: Int, sunk: Mask, stop: Int) -> Bool {
+spec fn is_halfway_if_possible(divers: [Diver], limit: Int, sunk: Mask, stop: Int) -> Bool {
   if is_edge(divers, limit, sunk, stop) {
     every other in 0..=limit {
       if move_alike(divers, sunk, stop, other) {

@@ -37,7 +37,7 @@ proof fn halfway_is_good(
   require is_gap(divers, limit, sunk, stop, below, above)
   require stop == min((below + above) / 2, highest_threshold(divers) + 500)
     or (stop == above == below + 1 and not move_alike(divers, sunk, stop, below))
-  claim follows_the_rule(divers, limit, sunk, stop)
+  claim is_halfway_if_possible(divers, limit, sunk, stop)
   claim has_widest_margin(divers, limit, sunk, stop)
 
   prove are_neighbors(divers, limit, sunk, below, above)
