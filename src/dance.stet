@@ -24,7 +24,7 @@ pub fn Outcome.counts_as_reached(self) -> Bool { self is :reached | :late(_) }
 pub type Event =
   | begins(cue: Size, plan: List<Pressure>, start: Int)
   | waits(until: Int)      // The tank is about to stay as it is, with no event for each tick.
-  | moves(goal: Pressure)  // The piston is about to set off.
+  | moves(stop: Pressure)  // The piston is about to set off.
   | tick
   | settles  // A pressure change is over, and everything is still.
   | ends(cue: Size, outcome: Outcome)
@@ -174,7 +174,7 @@ fn attempt<E>(
 // Returns the start that has the cue reached at its due time, or else the soonest that there is.
 // Only the simulation can say how long a plan takes, so this tries it in a copy of the tank.
 fn start_time(tank: Tank, plan: [Pressure], cue: Cue) -> Int {
-  proved require tank.is_at_rest() and every goal in plan { goal <= tank.limit }
+  proved require tank.is_at_rest() and every stop in plan { stop <= tank.limit }
   claim result
     == if cue.due is some(due) {
       max(due - duration(tank, plan, cue.sunk), tank.ticks)
@@ -258,7 +258,7 @@ fn play_from<E>(
 ) -> Outcome {
   proved require tank.is_at_rest()
     and start >= tank.ticks
-    and every goal in plan { goal <= tank.limit }
+    and every stop in plan { stop <= tank.limit }
   claim is_same_tank(tank, old tank)
   claim if succeeds { has_played(tank, old tank, plan, wanted, result) }
   claim if succeeds { tank.ticks == start + duration(old tank, plan, wanted) }
@@ -276,7 +276,7 @@ fn play<E>(
   wanted: Mask,
   watch: fn(Event, Tank) fails E,
 ) -> Outcome {
-  proved require tank.is_at_rest() and every goal in plan { goal <= tank.limit }
+  proved require tank.is_at_rest() and every stop in plan { stop <= tank.limit }
   claim is_same_tank(tank, old tank)
   claim if succeeds { has_played(tank, old tank, plan, wanted, result) }
   claim if succeeds {
@@ -284,11 +284,11 @@ fn play<E>(
   }
 
   // The piston makes the plan's changes, in order, and no others.
-  claim before make_change(_, goal) {
+  claim before make_change(_, stop) {
     if plan.is_empty() {
-      goal == (old tank).pressure
+      stop == (old tank).pressure
     } else {
-      goal == plan.get(make_change.calls.size)
+      stop == plan.get(make_change.calls.size)
     }
   }
 
@@ -297,14 +297,14 @@ fn play<E>(
 
   // The lamps still have to show a cue that the divers are already in.
   if plan.is_empty() { make_change(edit tank, tank.pressure, wanted, watch) }
-  for done, goal in plan {
+  for done, stop in plan {
     invariant has_visited(tank, old tank, plan[..done])
     invariant if not plan.is_empty() {
       pose_of(tank, old tank.ticks)
         == after_changes(pose_of(old tank, old tank.ticks), plan[..done], wanted)
     }
 
-    make_change(edit tank, goal, wanted, watch)
+    make_change(edit tank, stop, wanted, watch)
   }
 
   for i, lane in tank.lanes {
@@ -314,36 +314,36 @@ fn play<E>(
   :reached
 }
 
-fn make_change<E>(edit tank: Tank, goal: Pressure, wanted: Mask, watch: fn(Event, Tank) fails E) {
-  proved require tank.is_at_rest() and goal <= tank.limit
+fn make_change<E>(edit tank: Tank, stop: Pressure, wanted: Mask, watch: fn(Event, Tank) fails E) {
+  proved require tank.is_at_rest() and stop <= tank.limit
   claim is_same_tank(tank, old tank)
   claim if succeeds {
-    tank.pressure == goal and tank.is_at_rest() and has_visited(tank, old tank, [goal])
+    tank.pressure == stop and tank.is_at_rest() and has_visited(tank, old tank, [stop])
   }
 
   claim if succeeds {
-    pose_of(tank, old tank.ticks) == settled(pose_of(old tank, old tank.ticks), goal, wanted)
+    pose_of(tank, old tank.ticks) == settled(pose_of(old tank, old tank.ticks), stop, wanted)
   }
 
-  claim before Tank.press_to(_, target) { target == goal and not Tank.press_to called }
+  claim before Tank.press_to(_, target) { target == stop and not Tank.press_to called }
 
   // A move is announced once, just as it begins, and only if the piston has somewhere to go.
   claim before begin_move(target, now) {
-    target == goal and goal != now.pressure and identical(now, old tank) and not begin_move called
+    target == stop and stop != now.pressure and identical(now, old tank) and not begin_move called
   }
 
   claim before Tank.press_to(now) {
-    identical(now, old tank) and (goal == now.pressure or begin_move returned _)
+    identical(now, old tank) and (stop == now.pressure or begin_move returned _)
   }
 
-  if goal != tank.pressure { begin_move(goal, tank, watch) }
-  tank.press_to(goal, wanted, now => watch(:tick, now))
+  if stop != tank.pressure { begin_move(stop, tank, watch) }
+  tank.press_to(stop, wanted, now => watch(:tick, now))
   watch(:settles, tank)
 }
 
 // Every move is announced here, and becomes a row of the schedule.
-fn begin_move<E>(goal: Pressure, tank: Tank, watch: fn(Event, Tank) fails E) {
-  watch(:moves(goal), tank)
+fn begin_move<E>(stop: Pressure, tank: Tank, watch: fn(Event, Tank) fails E) {
+  watch(:moves(stop), tank)
 }
 
 // The outcome is true of the tank, or of the show's thresholds.

@@ -1,11 +1,11 @@
 import random
 import ./model { cast_of, nested_cast }
 
-// Films all the divers sinking, or standing still if the goal is 0.
-fn film_of(diver_count: Int, goal: Int) -> Text {
+// Films all the divers sinking, or standing still if the stop is 0.
+fn film_of(diver_count: Int, stop: Int) -> Text {
   var tank = Tank(nested_cast(diver_count), 20_000)
   var film = Film(tank)
-  tank.press_to(goal, u64.max_value(), now => film.record(now))
+  tank.press_to(stop, u64.max_value(), now => film.record(now))
   film.develop(tank)
 }
 
@@ -37,8 +37,8 @@ test "frames stay on the page unless the tank itself is wider" {
 
 test "a caption that's longer than the last one still fits the page" {
   var tank = Tank(cast_of([(880_000, 360_000)]), 960_000)
-  for goal in [880_500, 180_000, 880_500, 180_000, 880_500, 180_000, 880_500] {
-    tank.press_to(goal, 0, _ => {})
+  for stop in [880_500, 180_000, 880_500, 180_000, 880_500, 180_000, 880_500] {
+    tank.press_to(stop, 0, _ => {})
   }
 
   var film = Film(tank)

@@ -35,9 +35,9 @@ pub fn Planner.plan(self, pressure: Pressure, sunk: Mask, wanted: Mask) -> List<
   proved require can_rest(@divers, sunk, pressure)
   claim never panics except [Queue.add]  // That's only if its Set has billions of masks.
   claim terminates
-  claim if result is some(goals) { is_shortest(@divers, @limit, sunk, goals, wanted) }
+  claim if result is some(found) { is_shortest(@divers, @limit, sunk, found, wanted) }
   claim if result is none { not can_reach(@divers, @limit, sunk, wanted) }
-  claim if result is some(goals) { are_good_stops(@divers, @limit, sunk, goals) }
+  claim if result is some(found) { are_good_stops(@divers, @limit, sunk, found) }
 
   milestones = try @search(proof_only(pressure), sunk, wanted)
   var plan = List<Pressure>(), pressure_now = pressure, sunk_now = sunk

@@ -127,9 +127,9 @@ fn plan_in_words(start: Pressure, plan: [Pressure]) -> Text {
   if plan.is_empty() { return "Plan: hold still." }
 
   var changes = List<Text>(), from = start
-  for goal in plan {
-    changes.push("{if goal > from { "press" } else { "ease" }} to {in_kpa(goal)}")
-    from = goal
+  for stop in plan {
+    changes.push("{if stop > from { "press" } else { "ease" }} to {in_kpa(stop)}")
+    from = stop
   }
 
   "Plan: {changes.join(", ")}."

@@ -28,7 +28,7 @@ pub fn tabulate(show: Show, add: fn([u8]) fails io.Error) -> List<Outcome> {
 }
 
 // The move that the piston of this tank is about to make, for the cue at this position.
-fn row(tank: Tank, goal: Pressure, cue: Size) -> Text {
-  (start, end) = (seconds.exact(tank.ticks), seconds.exact(tank.ticks + tank.travel_time(goal)))
-  "{start},{end},{in_kpa(tank.pressure)},{in_kpa(goal)},{cue + 1}\n"
+fn row(tank: Tank, stop: Pressure, cue: Size) -> Text {
+  (start, end) = (seconds.exact(tank.ticks), seconds.exact(tank.ticks + tank.travel_time(stop)))
+  "{start},{end},{in_kpa(tank.pressure)},{in_kpa(stop)},{cue + 1}\n"
 }

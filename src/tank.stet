@@ -34,11 +34,11 @@ pub fn Tank.sunk(self) -> Mask {
 
 pub fn Tank.is_at_rest(self) -> Bool { @lanes.all(lane => lane.is_resting(@pressure)) }
 
-// Returns how many ticks the piston would take to get to `goal`.
-pub fn Tank.travel_time(self, goal: Pressure) -> Int {
+// Returns how many ticks the piston would take to get to `stop`.
+pub fn Tank.travel_time(self, stop: Pressure) -> Int {
   claim never panics
 
-  (goal - @pressure).abs().ceil_div(pascals_per_tick)
+  (stop - @pressure).abs().ceil_div(pascals_per_tick)
 }
 
 // Lets time pass with everything as it is, lamps too. No tick would move a diver that's at rest, so
@@ -51,18 +51,18 @@ pub fn Tank.wait_until(edit self, time: Int) {
   @ticks = time
 }
 
-// Drives the piston to `goal`, and goes on until the divers and the lamps are still. `wanted` is
+// Drives the piston to `stop`, and goes on until the divers and the lamps are still. `wanted` is
 // only for the lamps. `watch` sees the tank after each tick.
-pub fn Tank.press_to<E>(edit self, goal: Pressure, wanted: Mask, watch: fn(Tank) fails E) {
-  proved require @is_at_rest() and goal <= @limit
+pub fn Tank.press_to<E>(edit self, stop: Pressure, wanted: Mask, watch: fn(Tank) fails E) {
+  proved require @is_at_rest() and stop <= @limit
   claim @limit == old @limit and @lanes.size == old @lanes.size
   claim every i, lane in @lanes { lane.diver == (old @lanes)[i].diver }
-  claim if succeeds { @pressure == goal and @is_at_rest() }
+  claim if succeeds { @pressure == stop and @is_at_rest() }
 
   // The divers end up where their thresholds say.
   claim if succeeds {
     every i, lane in @lanes {
-      lane.is_sunk() == show.ends_sunk(lane.diver, (old @lanes)[i].is_sunk(), goal)
+      lane.is_sunk() == show.ends_sunk(lane.diver, (old @lanes)[i].is_sunk(), stop)
     }
   }
 
@@ -74,62 +74,62 @@ pub fn Tank.press_to<E>(edit self, goal: Pressure, wanted: Mask, watch: fn(Tank)
   }
 
   // The piston is on its way in each tick of its travel time, and in none after.
-  claim if succeeds { @ticks - old @ticks >= (old self).travel_time(goal) }
+  claim if succeeds { @ticks - old @ticks >= (old self).travel_time(stop) }
   claim before Tank.step(now, target) {
-    target == goal
-      and (now.pressure != goal) == (now.ticks - old @ticks < (old self).travel_time(goal))
+    target == stop
+      and (now.pressure != stop) == (now.ticks - old @ticks < (old self).travel_time(stop))
   }
 
   // How long that takes doesn't depend on the clock or the watcher.
   claim if succeeds {
-    pose_of(self, old @ticks) == settled(pose_of(old self, old @ticks), goal, wanted)
+    pose_of(self, old @ticks) == settled(pose_of(old self, old @ticks), stop, wanted)
   }
 
-  while not @is_still(goal, wanted) {
-    invariant (goal - @pressure).abs()
-      == max((goal - old @pressure).abs() - (@ticks - old @ticks) * pascals_per_tick, 0)
-    invariant settled(pose_of(self, old @ticks), goal, wanted)
-      == settled(pose_of(old self, old @ticks), goal, wanted)
+  while not @is_still(stop, wanted) {
+    invariant (stop - @pressure).abs()
+      == max((stop - old @pressure).abs() - (@ticks - old @ticks) * pascals_per_tick, 0)
+    invariant settled(pose_of(self, old @ticks), stop, wanted)
+      == settled(pose_of(old self, old @ticks), stop, wanted)
 
-    // The piston never overshoots, so no threshold is crossed that the goal doesn't cross.
-    invariant min(old @pressure, goal) <= @pressure <= max(old @pressure, goal)
+    // The piston never overshoots, so no threshold is crossed that the stop doesn't cross.
+    invariant min(old @pressure, stop) <= @pressure <= max(old @pressure, stop)
 
     // A diver that can rest at both ends of the stroke never stirs.
     invariant every i, start in old @lanes {
-      if start.is_resting(old @pressure) and start.is_resting(goal) {
+      if start.is_resting(old @pressure) and start.is_resting(stop) {
         @lanes[i].depth == start.depth
       }
     }
 
     // Everything comes to rest: first the piston, and then each diver and its lamp.
-    invariant every each_lane in @lanes { each_lane.keeps_up(@pressure, goal >= old @pressure) }
-    decreases ((goal - @pressure).abs(), unrest(@lanes, goal, wanted, @lanes.size))
+    invariant every each_lane in @lanes { each_lane.keeps_up(@pressure, stop >= old @pressure) }
+    decreases ((stop - @pressure).abs(), unrest(@lanes, stop, wanted, @lanes.size))
 
     spec before = self
-    @step(goal, wanted)
-    prove pose_of(self, old @ticks) == timing.next(pose_of(before, old @ticks), goal, wanted)
-    proof if before.pressure == goal {
-      calms_down(before.lanes, @lanes, goal, goal >= old @pressure, wanted, @lanes.size)
+    @step(stop, wanted)
+    prove pose_of(self, old @ticks) == timing.next(pose_of(before, old @ticks), stop, wanted)
+    proof if before.pressure == stop {
+      calms_down(before.lanes, @lanes, stop, stop >= old @pressure, wanted, @lanes.size)
     }
 
     watch(self)
   }
 }
 
-fn Tank.is_still(self, goal: Pressure, wanted: Mask) -> Bool {
-  if @pressure != goal { return false }
+fn Tank.is_still(self, stop: Pressure, wanted: Mask) -> Bool {
+  if @pressure != stop { return false }
   for i, lane in @lanes {
-    if not lane.is_resting(goal) or not lane.is_lamp_steady(mask.has(wanted, i)) { return false }
+    if not lane.is_resting(stop) or not lane.is_lamp_steady(mask.has(wanted, i)) { return false }
   }
 
   true
 }
 
-fn Tank.step(edit self, goal: Pressure, wanted: Mask) {
-  proved require goal <= @limit
+fn Tank.step(edit self, stop: Pressure, wanted: Mask) {
+  proved require stop <= @limit
   claim @limit == old @limit and @lanes.size == old @lanes.size
-  claim min(old @pressure, goal) <= @pressure <= max(old @pressure, goal)
-  claim @pressure != old @pressure or @pressure == goal
+  claim min(old @pressure, stop) <= @pressure <= max(old @pressure, stop)
+  claim @pressure != old @pressure or @pressure == stop
   claim @ticks == old @ticks + 1
 
   // Every diver feels the same piston, and nothing else moves it.
@@ -138,7 +138,7 @@ fn Tank.step(edit self, goal: Pressure, wanted: Mask) {
   }
 
   @ticks += 1
-  @pressure += (goal - @pressure).clamp(-pascals_per_tick, pascals_per_tick)
+  @pressure += (stop - @pressure).clamp(-pascals_per_tick, pascals_per_tick)
   for i, edit lane in @lanes {
     lane.swim(@pressure)
     lane.fade(mask.has(wanted, i))

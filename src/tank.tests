@@ -2,14 +2,14 @@ import ./model { Level, cast_of, crowded_cast, sunk_after }
 
 test "the tank follows the thresholds, a little at a time and within its limit" (
   levels: List<(Level, Level)>,
-  goals: List<Level>,
+  stops: List<Level>,
   wanted: Mask,
   is_spaced: Bool,
 ) {
   spacing = if is_spaced { 700 } else { 1 }
   divers = crowded_cast(levels, spacing)
   var tank = Tank(divers, 11 * spacing), sunk: Mask = 0, last_pressure = 0
-  for level in goals.first_items(8) {
+  for level in stops.first_items(8) {
     tank.press_to(level * spacing, wanted, now => {
       expect now.pressure <= 11 * spacing and (now.pressure - last_pressure).abs() <= 100
       last_pressure = now.pressure
@@ -26,8 +26,8 @@ test "the tank follows the thresholds, a little at a time and within its limit" 
 
 test "twins move as one, whatever is between them" {
   var tank = Tank(cast_of([(4000, 2000), (3000, 2500), (4000, 2000)]), 5000)
-  for goal in [4500, 1000] {
-    tank.press_to(goal, 0b001, now => { expect now.lanes[0].depth == now.lanes[2].depth })
+  for stop in [4500, 1000] {
+    tank.press_to(stop, 0b001, now => { expect now.lanes[0].depth == now.lanes[2].depth })
   }
 }
 

@@ -12,22 +12,22 @@ pub spec data Pose { lanes: List<Lane>, pressure: Pressure, elapsed: Int }
 // far.
 const beyond_any_clock: i128 = 1 << 64
 
-// Plays ticks until the piston is at `goal`, and the divers and the lamps are still.
-pub spec fn settled(pose: Pose, goal: Pressure, wanted: Mask) -> Pose {
+// Plays ticks until the piston is at `stop`, and the divers and the lamps are still.
+pub spec fn settled(pose: Pose, stop: Pressure, wanted: Mask) -> Pose {
   decreases beyond_any_clock - pose.elapsed
 
-  if is_still(pose, goal, wanted) or pose.elapsed >= beyond_any_clock { return pose }
-  settled(next(pose, goal, wanted), goal, wanted)
+  if is_still(pose, stop, wanted) or pose.elapsed >= beyond_any_clock { return pose }
+  settled(next(pose, stop, wanted), stop, wanted)
 }
 
-spec fn is_still(pose: Pose, goal: Pressure, wanted: Mask) -> Bool {
-  pose.pressure == goal and every i, each_lane in pose.lanes {
-    each_lane.is_resting(goal) and each_lane.is_lamp_steady(has_bit(wanted, i))
+spec fn is_still(pose: Pose, stop: Pressure, wanted: Mask) -> Bool {
+  pose.pressure == stop and every i, each_lane in pose.lanes {
+    each_lane.is_resting(stop) and each_lane.is_lamp_steady(has_bit(wanted, i))
   }
 }
 
-pub spec fn next(pose: Pose, goal: Pressure, wanted: Mask) -> Pose {
-  pressure = goal.clamp(pose.pressure - pascals_per_tick, pose.pressure + pascals_per_tick)
+pub spec fn next(pose: Pose, stop: Pressure, wanted: Mask) -> Pose {
+  pressure = stop.clamp(pose.pressure - pascals_per_tick, pose.pressure + pascals_per_tick)
   lanes =
     range_list(0, pose.lanes.size).map(i => after_tick(pose.lanes[i], pressure, has_bit(wanted, i)))
   Pose { lanes, pressure, elapsed: pose.elapsed + 1 }
@@ -38,11 +38,11 @@ pub spec fn pose_of(tank: Tank, start: Int) -> Pose {
   Pose { lanes: tank.lanes, pressure: tank.pressure, elapsed: tank.ticks - start }
 }
 
-// Settles at each goal in turn.
-pub spec fn after_changes(start: Pose, goals: [Pressure], wanted: Mask) -> Pose {
-  goal = goals.last() else return start
-  before = after_changes(start, goals[..goals.size - 1], wanted)
-  after = settled(Pose { ..before, elapsed: 0 }, goal, wanted)
+// Settles at each stop in turn.
+pub spec fn after_changes(start: Pose, stops: [Pressure], wanted: Mask) -> Pose {
+  stop = stops.last() else return start
+  before = after_changes(start, stops[..stops.size - 1], wanted)
+  after = settled(Pose { ..before, elapsed: 0 }, stop, wanted)
   Pose { ..after, elapsed: before.elapsed + after.elapsed }
 }
 
