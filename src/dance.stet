@@ -1,7 +1,8 @@
 // Plans each cue, plays the plan in the tank, and judges the cue by what the tank then shows.
-import ./lane
+import ./event { Event }
 import ./mask { Mask }
 import ./obstacle { Obstacle, is_clear }
+import ./outcome { Outcome, are_right_outcomes, is_judged, is_right_outcome, judge, shows }
 import ./planner { Planner }
 import ./pressure { Pressure }
 import ./rounding { is_rounding }
@@ -9,26 +10,8 @@ import ./seconds { Ticks }
 import ./show { Cue, Show }
 import ./stops { are_good_stops }
 import ./tank { Tank }
-import ./thresholds { can_reach, can_rest, is_shortest, is_sunk_after }
+import ./thresholds { can_rest, is_shortest, is_sunk_after }
 import ./timing { after_changes, duration, pose_of, settled }
-
-pub type Outcome =
-  | reached  // If the cue has a due time, it was reached on time.
-  | late(ticks: Int)
-  | missed  // The tank disagrees with the plan. `perform` is proved never to miss a cue.
-  | no_plan(Obstacle)
-
-pub fn Outcome.counts_as_reached(self) -> Bool { self is :reached | :late(_) }
-
-// The numbers are positions among the show's cues. A cue with no plan ends without beginning.
-pub type Event =
-  | begins(cue: Size, plan: List<Pressure>, start: Int)
-  | waits(until: Int)      // The tank is about to stay as it is, with no event for each tick.
-  | moves(stop: Pressure)  // The piston is about to set off.
-  | tick
-  | settles  // A pressure change is over, and everything is still.
-  | ends(cue: Size, outcome: Outcome)
-  | held  // The hold of the cue that just ended is over.
 
 // Returns each cue's outcome. `watch` is told of each event as it happens.
 pub fn perform<E>(show: Show, watch: fn(Event, Tank) fails E) -> List<Outcome> {
@@ -53,8 +36,8 @@ pub fn perform<E>(show: Show, watch: fn(Event, Tank) fails E) -> List<Outcome> {
       and if cue == 0 {
         now.ticks == 0
       } else {
-        last end_cue(_, _, outcome, then) returned _
-          and is_still_until(now, then, then.ticks + hold_length(show, cue - 1, outcome))
+        last end_cue(_, _, verdict, then) returned _
+          and is_still_until(now, then, then.ticks + hold_length(show, cue - 1, verdict))
       }
   }
 
@@ -94,21 +77,6 @@ pub fn rehearse(show: Show) -> List<Outcome> {
   claim terminates
 
   perform(show, (_, _) => {})
-}
-
-// A cue is reached if any pressures within the limit could reach it. Otherwise it has no plan.
-pub spec fn is_right_outcome(show: Show, cue: Int, outcome: Outcome) -> Bool {
-  Cue { sunk: wanted, due, .. } = show.cues.get(cue) else return false
-  if can_reach(show.divers, show.limit, 0, wanted) {
-    outcome is :reached or (outcome is :late(_) and due is not none)
-  } else {
-    outcome is :no_plan(_)
-  }
-}
-
-pub spec fn are_right_outcomes(show: Show, outcomes: [Outcome]) -> Bool {
-  outcomes.size == show.cues.size
-    and every cue, outcome in outcomes { is_right_outcome(show, cue, outcome) }
 }
 
 fn attempt<E>(
@@ -159,16 +127,12 @@ fn attempt<E>(
   plan = rounding.round(unrounded, show.step, show.divers, show.limit, tank.sunk(), wanted)
   start = start_time(tank, plan, show.cues[cue])
   begin_cue(show, cue, plan, start, tank, proof_only(unrounded), watch)
-  outcome = play_from(edit tank, start, plan, wanted, watch)
+  play_from(edit tank, start, plan, wanted, watch)
   prove holds_the_cast(tank, show)
   prove shows(tank, wanted)
   prove is_ready(tank, show)
   prove if show.cues[cue].due is some(due) { tank.ticks >= due }
-  if outcome is :reached and show.cues[cue].due is some(due) and tank.ticks > due {
-    return :late(tank.ticks - due)
-  }
-
-  outcome
+  judge(tank, show.cues[cue])
 }
 
 // Returns the start that has the cue reached at its due time, or else the soonest that there is.
@@ -184,7 +148,7 @@ fn start_time(tank: Tank, plan: [Pressure], cue: Cue) -> Int {
 
   due = cue.due else return tank.ticks
   var trial = copy tank
-  _ = play(edit trial, plan, cue.sunk, (_, _) => {})
+  play(edit trial, plan, cue.sunk, (_, _) => {})
   tank.ticks + max(due - trial.ticks, 0)
 }
 
@@ -255,12 +219,12 @@ fn play_from<E>(
   plan: [Pressure],
   wanted: Mask,
   watch: fn(Event, Tank) fails E,
-) -> Outcome {
+) {
   proved require tank.is_at_rest()
     and start >= tank.ticks
     and every stop in plan { stop <= tank.limit }
   claim is_same_tank(tank, old tank)
-  claim if succeeds { has_played(tank, old tank, plan, wanted, result) }
+  claim if succeeds { tank.is_at_rest() and has_visited(tank, old tank, plan) }
   claim if succeeds { tank.ticks == start + duration(old tank, plan, wanted) }
   claim before play(now, played) {
     not play called and played == plan and is_still_until(now, old tank, start)
@@ -270,15 +234,10 @@ fn play_from<E>(
   play(edit tank, plan, wanted, watch)
 }
 
-fn play<E>(
-  edit tank: Tank,
-  plan: [Pressure],
-  wanted: Mask,
-  watch: fn(Event, Tank) fails E,
-) -> Outcome {
+fn play<E>(edit tank: Tank, plan: [Pressure], wanted: Mask, watch: fn(Event, Tank) fails E) {
   proved require tank.is_at_rest() and every stop in plan { stop <= tank.limit }
   claim is_same_tank(tank, old tank)
-  claim if succeeds { has_played(tank, old tank, plan, wanted, result) }
+  claim if succeeds { tank.is_at_rest() and has_visited(tank, old tank, plan) }
   claim if succeeds {
     tank.ticks == old tank.ticks + duration(old tank, plan, wanted)
   }
@@ -306,12 +265,6 @@ fn play<E>(
 
     make_change(edit tank, stop, wanted, watch)
   }
-
-  for i, lane in tank.lanes {
-    if not lane.is_in_place(mask.has(wanted, i)) { return :missed }
-  }
-
-  :reached
 }
 
 fn make_change<E>(edit tank: Tank, stop: Pressure, wanted: Mask, watch: fn(Event, Tank) fails E) {
@@ -346,25 +299,6 @@ fn begin_move<E>(stop: Pressure, tank: Tank, watch: fn(Event, Tank) fails E) {
   watch(:moves(stop), tank)
 }
 
-// The outcome is true of the tank, or of the show's thresholds.
-spec fn is_judged(tank: Tank, show: Show, cue: Int, outcome: Outcome) -> Bool {
-  Cue { sunk: wanted, due, .. } = show.cues.get(cue) else return false
-  match outcome {
-    :reached => shows(tank, wanted) and (due is none or due == tank.ticks)
-    :late(ticks) =>
-      shows(tank, wanted) and ticks > 0 and due is some(time) and tank.ticks == time + ticks
-    :missed => not shows(tank, wanted)
-    :no_plan(reason) => obstacle.find(show.divers, show.limit, wanted) == reason
-  }
-}
-
-// The plan has run its course, and the outcome is what the tank then shows.
-spec fn has_played(now: Tank, before: Tank, plan: [Int], wanted: Mask, outcome: Outcome) -> Bool {
-  now.is_at_rest()
-    and has_visited(now, before, plan)
-    and outcome == if shows(now, wanted) { :reached } else { :missed }
-}
-
 // The simulated divers have gone where their thresholds say that these pressures take them.
 spec fn has_visited(now: Tank, before: Tank, pressures: [Int]) -> Bool {
   now.lanes.size == before.lanes.size and every i, start in before.lanes {
@@ -386,19 +320,6 @@ spec fn is_ready(tank: Tank, show: Show) -> Bool {
   holds_the_cast(tank, show)
     and tank.is_at_rest()
     and is_clear(show.divers, show.limit, tank.sunk())
-}
-
-// Each diver is motionless in its requested place, and the water is holding it there.
-spec fn shows(tank: Tank, wanted: Mask) -> Bool {
-  every i, each_lane in tank.lanes {
-    each_lane.speed == 0
-      and if has_bit(wanted, i) {
-        each_lane.depth == lane.floor_depth(each_lane.diver)
-          and tank.pressure > each_lane.diver.rises_at
-      } else {
-        each_lane.depth == 0 and tank.pressure < each_lane.diver.sinks_at
-      }
-  }
 }
 
 spec fn holds_the_cast(tank: Tank, show: Show) -> Bool {

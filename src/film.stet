@@ -1,6 +1,6 @@
 // Prints the dance as a strip of stills for each pressure change.
 import io
-import ./dance { Event }
+import ./event { Event }
 import ./picture
 import ./tank { Tank }
 

@@ -1,7 +1,7 @@
 // Animates the dance in real time, by drawing each frame in a terminal over the one before.
 import io
 import tasks
-import ./dance { Event }
+import ./event { Event }
 import ./picture
 import ./seconds
 import ./tank { Tank }

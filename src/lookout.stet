@@ -1,5 +1,7 @@
 // Watches the piston's moves for stops that would be risky in a real tank.
-import ./dance { Event, Outcome }
+import ./dance
+import ./event { Event }
+import ./outcome { Outcome }
 import ./pressure { Pressure, Step }
 import ./show { Show }
 import ./tank { Tank }

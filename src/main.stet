@@ -4,11 +4,12 @@
 import cli
 import io
 import system
-import ./dance { Outcome }
+import ./dance
 import ./film { Film }
 import ./lane
 import ./live { Animation }
 import ./narration { View }
+import ./outcome { Outcome, are_right_outcomes }
 import ./report
 import ./schedule
 import ./show { Show }
@@ -83,7 +84,7 @@ spec fn was_any_cue_late() -> Bool {
 
 spec fn are_the_outcomes(tonight: Show, shown: Show, outcomes: [Outcome]) -> Bool {
   shown == tonight
-    and dance.are_right_outcomes(tonight, outcomes)
+    and are_right_outcomes(tonight, outcomes)
     and any dance.perform(_) returned found { found == outcomes }
 }
 

@@ -1,9 +1,10 @@
 // Tells the show in words, with any pictures between each cue's plan and its outcome.
 import io
-import ./dance { Event, Outcome }
+import ./event { Event }
 import ./film { Film }
 import ./live { Animation }
 import ./lookout
+import ./outcome { Outcome }
 import ./report
 import ./show { Show }
 import ./tank { Tank }

@@ -1,8 +1,9 @@
 // The words that are printed around the dance.
 import unicode
-import ./dance { Event, Outcome }
+import ./event { Event }
 import ./lookout { Warning }
 import ./obstacle { Obstacle }
+import ./outcome { Outcome }
 import ./pressure { Pressure, in_kpa }
 import ./seconds { in_seconds }
 import ./show { Cue, Show, marks }

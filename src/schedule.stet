@@ -1,7 +1,7 @@
 // The piston's moves as a table, for a real piston to follow.
 import io
-import ./dance { Outcome }
 import ./lookout
+import ./outcome { Outcome }
 import ./pressure { Pressure, in_kpa }
 import ./report
 import ./seconds
