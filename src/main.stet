@@ -10,6 +10,7 @@ import ./lane
 import ./live { Animation }
 import ./narration { View }
 import ./outcome { Outcome, are_right_outcomes }
+import ./playback
 import ./report
 import ./schedule
 import ./show { Show }
@@ -18,10 +19,10 @@ import ./thresholds { can_reach }
 
 // Nothing moves a diver but a tick of the tank, and nothing moves the piston but a cue's plan.
 claim never uses lane.Lane.swim except [tank.Tank.step]
-claim never uses tank.Tank.press_to except [dance.play]
+claim never uses tank.Tank.press_to except [playback.play_plan]
 
 // The schedule has no moves but the piston's, and the piston makes no others.
-claim never uses dance.begin_move except [dance.make_change]
+claim never uses playback.begin_move except [playback.play_change]
 claim never uses tank.Tank.step except [tank.Tank.press_to]
 
 // Choreographs a tank of bottle divers with one piston, and prints the dance.
