@@ -10,7 +10,7 @@ import ./rounding { is_rounding }
 import ./show { Show }
 import ./stops { are_good_stops }
 import ./tank { Tank }
-import ./thresholds { can_rest, is_shortest }
+import ./thresholds { can_reach, can_rest, is_shortest }
 
 // Returns each cue's outcome. `watch` is told of each event as it happens.
 pub fn perform<E>(show: Show, watch: fn(Event, Tank) fails E) -> List<Outcome> {
@@ -78,6 +78,7 @@ pub fn rehearse(show: Show) -> List<Outcome> {
   perform(show, (_, _) => {})
 }
 
+// Takes one cue from its plan to its outcome, but not through its hold.
 fn perform_cue<E>(
   edit tank: Tank,
   show: Show,
@@ -118,20 +119,31 @@ fn perform_cue<E>(
   claim before Tank.press_to(_, _, lit_for) { lit_for == show.cues[cue].sunk }
 
   wanted = show.cues[cue].sunk
-  proof obstacle.only_obstacles_matter(show.divers, show.limit, 0, wanted)
-  proof obstacle.only_obstacles_matter(show.divers, show.limit, tank.sunk(), wanted)
-  prove can_rest(show.divers, tank.sunk(), tank.pressure)
-  unrounded =
-    planner.plan(tank.pressure, tank.sunk(), wanted) else return :no_plan(obstacle_to(show, wanted))
-  plan = rounding.round(unrounded, show.step, show.divers, show.limit, tank.sunk(), wanted)
+  plan = plan_for(wanted, tank, show, planner) else return :no_plan(obstacle_to(show, wanted))
   start = start_time(tank, plan, show.cues[cue])
-  begin_cue(show, cue, plan, start, tank, proof_only(unrounded), watch)
+  begin_cue(show, cue, plan, start, tank, watch)
   wait_and_play(edit tank, start, plan, wanted, watch)
   prove holds_the_cast(tank, show)
   prove shows(tank, wanted)
   prove is_ready(tank, show)
   prove if show.cues[cue].due is some(due) { tank.ticks >= due }
   judge(tank, show.cues[cue])
+}
+
+// Returns the rounded stops that take the divers from where they are, or none if no stops would.
+fn plan_for(wanted: Mask, tank: Tank, show: Show, planner: Planner) -> List<Pressure>? {
+  proved require planner.divers == show.divers and planner.limit == show.limit
+  proved require is_ready(tank, show)
+  claim (result is not none) == is_clear(show.divers, show.limit, wanted)
+  claim (result is not none) == can_reach(show.divers, show.limit, 0, wanted)
+  claim if result is some(plan) { is_right_plan(show, tank.sunk(), plan, wanted) }
+
+  sunk = tank.sunk()
+  proof obstacle.only_obstacles_matter(show.divers, show.limit, 0, wanted)
+  proof obstacle.only_obstacles_matter(show.divers, show.limit, sunk, wanted)
+  prove can_rest(show.divers, sunk, tank.pressure)
+  unrounded = try planner.plan(tank.pressure, sunk, wanted)
+  rounding.round(unrounded, show.step, show.divers, show.limit, sunk, wanted)
 }
 
 fn obstacle_to(show: Show, wanted: Mask) -> Obstacle {
@@ -148,25 +160,10 @@ fn begin_cue<E>(
   plan: [Pressure],
   start: Int,
   tank: Tank,
-  unrounded: ProofOnly<List<Pressure>>,
   watch: fn(Event, Tank) fails E,
 ) {
   proved require cue < show.cues.size and holds_the_cast(tank, show)
-  proved require is_shortest(show.divers, show.limit, tank.sunk(), plan, show.cues[cue].sunk)
-
-  // Its stops are worked out in the same way for every show, and only then rounded.
-  proved require is_shortest(show.divers, show.limit, tank.sunk(), unrounded, show.cues[cue].sunk)
-  proved require are_good_stops(show.divers, show.limit, tank.sunk(), unrounded)
-  proved require is_rounding(
-    plan,
-    unrounded,
-    show.step,
-    show.divers,
-    show.limit,
-    tank.sunk(),
-    show.cues[cue].sunk,
-  )
-  proved require if show.step == 1 { plan == unrounded }
+  proved require is_right_plan(show, tank.sunk(), plan, show.cues[cue].sunk)
 
   watch(:begins(cue, plan, start), tank)
 }
@@ -178,6 +175,17 @@ fn end_cue<E>(show: Show, cue: Size, outcome: Outcome, tank: Tank, watch: fn(Eve
   proved require is_judged(tank, show, cue, outcome) and is_right_outcome(show, cue, outcome)
 
   watch(:ends(cue, outcome), tank)
+}
+
+// The plan is as short as any. Its stops were worked out in the same way as for every show, and
+// only then rounded.
+spec fn is_right_plan(show: Show, sunk: Mask, plan: [Int], wanted: Mask) -> Bool {
+  is_shortest(show.divers, show.limit, sunk, plan, wanted) and any unrounded: List<Pressure> {
+    is_shortest(show.divers, show.limit, sunk, unrounded, wanted)
+      and are_good_stops(show.divers, show.limit, sunk, unrounded)
+      and is_rounding(plan, unrounded, show.step, show.divers, show.limit, sunk, wanted)
+      and if show.step == 1 { plan == unrounded }
+  }
 }
 
 // Only a cue that was reached is held, whether or not it was late.
