@@ -4,7 +4,7 @@ part proofs/obstacle
 import ./mask { Mask }
 import ./pressure { Pressure }
 import ./show { Cast, Diver }
-import ./thresholds { are_within, can_reach, is_sunk_after, reaches }
+import ./thresholds { are_within, can_reach, ends_sunk, is_sunk_after, reaches }
 
 // The numbers are lanes.
 pub type Obstacle =

@@ -12,7 +12,7 @@ import ./settings { Setting }
 import ./show { Cast, Diver }
 import ./stops { are_good_stops }
 import ./thresholds {
-  act_alike, are_within, can_reach, can_rest, is_shortest, is_sunk_after, reaches,
+  act_alike, are_within, can_reach, can_rest, ends_sunk, is_shortest, is_sunk_after, reaches,
 }
 
 // There's one setting for each effect that a pressure within the limit can have, lowest first.

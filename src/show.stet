@@ -6,11 +6,6 @@ import ./seconds { Ticks }
 
 pub data Diver { name: Text, sinks_at: Pressure, rises_at: Pressure } where rises_at < sinks_at
 
-// The rule that the whole show rests on: where a diver ends up once the piston goes to a pressure.
-pub spec fn ends_sunk(diver: Diver, was_sunk: Bool, pressure: Int) -> Bool {
-  if was_sunk { pressure > diver.rises_at } else { pressure >= diver.sinks_at }
-}
-
 // The divers, from the left lane to the right.
 pub type Cast = List<Diver> where it.size <= mask.capacity
 

@@ -3,8 +3,8 @@ part proofs/stops
 
 import ./mask { Mask }
 import ./pressure { Pressure }
-import ./show { Cast, Diver, ends_sunk }
-import ./thresholds { move_alike, reaches, tipping_point }
+import ./show { Cast, Diver }
+import ./thresholds { ends_sunk, move_alike, reaches, tipping_point }
 
 // How far the piston may go past the highest threshold of any diver.
 const top_margin = 500

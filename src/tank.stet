@@ -5,6 +5,7 @@ import ./mask { Mask }
 import ./pressure { Pressure }
 import ./show { Cast }
 import ./timing { pose_of, settled }
+import ./thresholds { ends_sunk }
 
 pub const pascals_per_tick = 100  // The piston's speed, which comes to 5 kPa a second.
 
@@ -62,7 +63,7 @@ pub fn Tank.press_to<E>(edit self, stop: Pressure, wanted: Mask, watch: fn(Tank)
   // The divers end up where their thresholds say.
   claim if succeeds {
     every i, lane in @lanes {
-      lane.is_sunk() == show.ends_sunk(lane.diver, (old @lanes)[i].is_sunk(), stop)
+      lane.is_sunk() == ends_sunk(lane.diver, (old @lanes)[i].is_sunk(), stop)
     }
   }
 

@@ -2,7 +2,12 @@
 // No code uses them, so the planner, the obstacles and the tank are all held to the same rule.
 import ./mask { Mask }
 import ./pressure { Pressure }
-import ./show { Diver, ends_sunk }
+import ./show { Diver }
+
+// The rule that the whole show rests on: where a diver ends up once the piston goes to a pressure.
+pub spec fn ends_sunk(diver: Diver, was_sunk: Bool, pressure: Int) -> Bool {
+  if was_sunk { pressure > diver.rises_at } else { pressure >= diver.sinks_at }
+}
 
 // Where a diver is once the piston has visited each pressure in turn.
 pub spec fn is_sunk_after(diver: Diver, was_sunk: Bool, pressures: [Int]) -> Bool {

@@ -58,11 +58,8 @@ spec fn last_to_place(divers: Cast, limit: Pressure, wanted: Mask, lanes: [Int])
     every lane in lanes { 0 <= lane < divers.size }
   claim 0 <= result < lanes.size
   claim every lane in lanes {
-    show.ends_sunk(
-      divers[lane],
-      has_bit(wanted, lane),
-      placing(divers, limit, wanted, lanes[result]),
-    ) == has_bit(wanted, lane)
+    ends_sunk(divers[lane], has_bit(wanted, lane), placing(divers, limit, wanted, lanes[result]))
+      == has_bit(wanted, lane)
   }
 
   down = least(lanes.map(lane => if has_bit(wanted, lane) { -divers[lane].rises_at } else { 1 }))

@@ -39,7 +39,7 @@ spec fn has_node(nodes: [Node], open: Mask, most_changes: Int) -> Bool {
 spec fn misplaces_none(divers: [Diver], pressure: Int, open: Mask, wanted: Mask) -> Bool {
   every lane, diver in divers {
     if has_bit(open, lane) {
-      show.ends_sunk(diver, has_bit(wanted, lane), pressure) == has_bit(wanted, lane)
+      ends_sunk(diver, has_bit(wanted, lane), pressure) == has_bit(wanted, lane)
     }
   }
 }
