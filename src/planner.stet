@@ -54,10 +54,10 @@ pub fn Planner.plan(self, pressure: Pressure, sunk: Mask, wanted: Mask) -> List<
 
     spec astray = if done == 0 { sunk ^ wanted } else { ~milestones[done - 1] }
     proof can_be_met(self, astray, sunk_now, milestone, wanted)
-    gentlest = @gentlest(pressure_now, sunk_now, milestone, wanted)
-    pressure_now = stops.with_margin(@divers, @limit, sunk_now, gentlest.pressure)
+    setting = @nearest_setting(pressure_now, sunk_now, milestone, wanted)
+    pressure_now = stops.with_margin(@divers, @limit, sunk_now, setting.pressure)
     plan.push(pressure_now)
-    sunk_now = gentlest.applied_to(sunk_now)
+    sunk_now = setting.applied_to(sunk_now)
   }
 
   plan
@@ -65,7 +65,13 @@ pub fn Planner.plan(self, pressure: Pressure, sunk: Mask, wanted: Mask) -> List<
 
 // Returns the nearest setting that puts the milestone's divers in their wanted places. The search
 // tried only the extremes, which can send divers up and down for nothing.
-fn Planner.gentlest(
+//
+// The piston doesn't stop at a setting's own pressure, but the nearest setting still gives the
+// nearest stop. More pressure can only leave more divers sunk, so the pressures that meet the
+// milestone form one unbroken range. The piston is outside it, or a shortest plan wouldn't need
+// this change. So the nearest setting is in the run of pressures at the near end that all move the
+// same divers, and `stops.with_margin` never leaves that run.
+fn Planner.nearest_setting(
   self,
   pressure: Pressure,
   sunk: Mask,

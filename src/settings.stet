@@ -4,7 +4,8 @@ import ./pressure { Pressure }
 import ./show { Cast, Diver }
 import ./thresholds { act_alike }
 
-// A pressure, with the divers that it forces down and those that it forces up.
+// The lowest pressure that has some effect, with the divers that it forces down and those that it
+// forces up. It only stands for that effect, and stops.stet chooses where the piston really goes.
 pub data Setting { pressure: Pressure, sinks: Mask, raises: Mask }
 
 fn Setting.new(divers: Cast, pressure: Pressure) -> Setting {

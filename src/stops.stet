@@ -19,41 +19,55 @@ pub fn with_margin(divers: Cast, limit: Pressure, sunk: Mask, pressure: Pressure
   claim is_halfway_if_possible(divers, limit, sunk, result)
   claim has_widest_margin(divers, limit, sunk, result)
 
-  var below = 0, above: Int = limit, highest = 0
-  var lowest_alike = 0  // Any lower would raise a diver that `pressure` leaves on the bottom.
-  for lane, diver in divers {
-    invariant is_gap(divers[..lane], limit, sunk, pressure, below, above)
-    invariant highest == highest_threshold(divers[..lane]) and below <= highest
-    invariant lowest_alike == 0 or any done in 0..lane {
-      has_bit(sunk, done) and lowest_alike == divers[done].rises_at + 1 <= pressure
-    }
+  (below, above) = edges_around(divers, limit, sunk, pressure)
 
-    invariant every done in 0..lane {
-      if has_bit(sunk, done) and divers[done].rises_at < pressure {
-        divers[done].rises_at < lowest_alike
-      }
-    }
-
-    highest = max(highest, diver.sinks_at)
-    if mask.has(sunk, lane) {
-      if pressure <= diver.rises_at {
-        above = min(above, diver.rises_at)
-      } else {
-        below = max(below, diver.rises_at)
-        lowest_alike = max(lowest_alike, diver.rises_at + 1)
-      }
-    } else if pressure >= diver.sinks_at {
-      below = max(below, diver.sinks_at)
-    } else {
-      above = min(above, diver.sinks_at)
-    }
+  // Between edges a pascal apart, halfway rounds down onto the lower one. That won't do if it would
+  // raise a diver that's meant to stay down.
+  stop = if above == below + 1 and does_any_rise_at(divers, sunk, below) {
+    above
+  } else {
+    min((below + above) / 2, highest_sinking_pressure(divers) + top_margin)
   }
 
-  stop = max(min((below + above) / 2, highest + top_margin), lowest_alike)
   prove move_alike(divers, sunk, stop, pressure)
 
   proof halfway_is_good(divers, limit, sunk, stop, below, above)
   stop
+}
+
+// Returns the edges on either side of the pressures that move the same divers as this one.
+fn edges_around(divers: Cast, limit: Pressure, sunk: Mask, pressure: Pressure) -> (Int, Int) {
+  proved require pressure <= limit
+  claim is_gap(divers, limit, sunk, pressure, result.0, result.1)
+
+  var below = 0, above: Int = limit
+  for lane, diver in divers {
+    invariant is_gap(divers[..lane], limit, sunk, pressure, below, above)
+
+    is_sunk = mask.has(sunk, lane)
+    edge = if is_sunk { diver.rises_at } else { diver.sinks_at }
+    ends_down = if is_sunk { pressure > edge } else { pressure >= edge }
+    if ends_down { below = max(below, edge) } else { above = min(above, edge) }
+  }
+
+  (below, above)
+}
+
+// Returns true if a diver that's on the bottom has this as its threshold for rising.
+fn does_any_rise_at(divers: Cast, sunk: Mask, pressure: Int) -> Bool {
+  claim result == any lane, diver in divers { has_bit(sunk, lane) and diver.rises_at == pressure }
+
+  for lane, diver in divers {
+    if mask.has(sunk, lane) and diver.rises_at == pressure { return true }
+  }
+
+  false
+}
+
+fn highest_sinking_pressure(divers: Cast) -> Int {
+  claim result == highest_threshold(divers)
+
+  divers.max_by(diver => diver.sinks_at)?.sinks_at else 0
 }
 
 // Each stop is good for wherever the earlier ones have left the divers.
