@@ -56,7 +56,8 @@
   and later cues keep their own due times. The show as a whole may last longer than a day.
 - The piston moves at 5 kPa a second, and waits for the divers and lamps to be still before it moves
   again. A lane is as deep as the gap between its diver's thresholds, about 10 cm for each kPa.
-- Times are rounded down to a tenth of a second. Lateness and the schedule are exact.
+- Times count from the start of the show, and are rounded down to a tenth of a second. Lateness and
+  the schedule are exact.
 
 ### What's printed
 - A stop gets one warning of each kind at most, "Unrounded" first.
