@@ -72,6 +72,7 @@ fn play_plan<E>(edit tank: Tank, plan: [Pressure], wanted: Mask, watch: fn(Event
   // The lamps still have to show a cue that the divers are already in.
   if plan.is_empty() { play_change(edit tank, tank.pressure, wanted, watch) }
   for done, stop in plan {
+    // The divers and the clock are where the changes so far should have left them.
     invariant has_visited(tank, old tank, plan[..done])
     invariant if not plan.is_empty() {
       pose_of(tank, old tank.ticks)

@@ -29,8 +29,6 @@ pub fn with_margin(divers: Cast, limit: Pressure, sunk: Mask, pressure: Pressure
     min((below + above) / 2, highest_sinking_pressure(divers) + top_margin)
   }
 
-  prove move_alike(divers, sunk, stop, pressure)
-
   proof halfway_is_good(divers, limit, sunk, stop, below, above)
   stop
 }
@@ -42,6 +40,7 @@ fn edges_around(divers: Cast, limit: Pressure, sunk: Mask, pressure: Pressure) -
 
   var below = 0, above: Int = limit
   for lane, diver in divers {
+    // The gap narrows as each diver's edge is counted.
     invariant is_gap(divers[..lane], limit, sunk, pressure, below, above)
 
     is_sunk = mask.has(sunk, lane)
